@@ -1,0 +1,21 @@
+# Notes
+
+## Open questions
+- **Is the maximum pause in the generator's time, or the wall clock's?** SPEC.md makes cycles the
+  clock, so a second here is 60 cycles, and a pause of 10 minutes lasts 12 at 50 Hz. Choose the
+  maximum with that margin.
+- **Should a listener obey orders as soon as it starts?** It can't know whether it was restarted in
+  a pause, so it heats for the minimum time first. After a blackout that restarts every listener,
+  the village can't shed any heater for that long.
+
+## Rules that must always hold
+1. A damaged command never turns my heater off.
+2. A command for another group never turns my heater off.
+3. Every pause ends by itself within my maximum, even if the wave disappears.
+4. After a pause, my heater gets its minimum heating time, whatever is ordered.
+5. A repeated copy of a command never extends the pause.
+6. A good command for my group is obeyed once the heater has had its time, even if the frequency
+   drifts or a crossing is missed.
+7. The decoder uses integers and under 100 bytes, and no samples can crash it.
+
+## Other rules
