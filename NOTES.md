@@ -19,3 +19,6 @@
 7. The decoder uses integers and under 100 bytes, and no samples can crash it.
 
 ## Other rules
+- An order that's refused isn't saved for later, but a later copy of it can still be obeyed.
+- Only the last order that was obeyed is remembered, and only until a restart. A copy is an order
+  with the same group, serial number and length.

@@ -1,0 +1,65 @@
+// Rules about whole runs, which users can't import. Each function drives the real code, keeps its
+// own account of what the heater did, and is proved never to see the rule broken.
+import ./heater { Heater, Policy }
+import ./order { Order }
+
+pub type Event = cycle(Bool) | heard(Order)
+
+// Whatever is heard, the pipe is never left cold for too long, or warmed too briefly in between.
+pub fn pipe_is_kept_warm(policy: Policy, events: [Event]) -> Bool {
+  claim result
+
+  longest_pause = 60 * Int(policy.max_pause_seconds)
+  shortest_heating = 60 * Int(policy.min_heating_seconds)
+  var heater = Heater(policy), cycles_off = 0, cycles_heated = 0
+  for event in events {
+    invariant heater.policy == policy
+    invariant if heater.is_on {
+      cycles_heated + heater.cycles_left >= shortest_heating
+    } else {
+      cycles_off + heater.cycles_left <= longest_pause
+    }
+
+    was_on = heater.is_on
+    match event {
+      :cycle(had_power) => {
+        heater.count_cycle(had_power)
+        if not was_on { cycles_off += 1 } else if had_power { cycles_heated += 1 }
+      }
+      :heard(order) => heater.consider(order)
+    }
+
+    if was_on and not heater.is_on {
+      if cycles_heated < shortest_heating { return false }
+      (cycles_off, cycles_heated) = (0, 0)
+    }
+
+    if not heater.is_on and cycles_off >= longest_pause { return false }
+  }
+
+  true
+}
+
+// However many copies of an order are heard, and whenever, among any orders for other groups, the
+// heater is off for no longer in all than the order asked.
+pub fn copies_add_nothing(policy: Policy, order: Order, events: [Event]) -> Bool {
+  claim result
+
+  asked = 60 * Int(order.pause_seconds)
+  var heater = Heater(policy), cycles_off = 0
+  for event in events {
+    invariant heater.policy == policy
+    invariant if heater.last_obeyed != order { heater.is_on and cycles_off == 0 }
+    invariant cycles_off + (if heater.is_on { 0 } else { Int(heater.cycles_left) }) <= asked
+
+    match event {
+      :cycle(had_power) => {
+        if not heater.is_on { cycles_off += 1 }
+        heater.count_cycle(had_power)
+      }
+      :heard(other) => heater.consider(if other.group == policy.group { order } else { other })
+    }
+  }
+
+  cycles_off <= asked
+}
