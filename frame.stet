@@ -1,0 +1,78 @@
+// Which cycles carry a mark. A command is a flag, and then an order's 48 bits:
+//
+//   flag   M........M..........M........M..
+//   0      M...M...M...
+//   1      ..M...M...M.
+//
+// A missed crossing hides marks, so the flag is read from any three of its marks, and a bit from
+// any one. A mark anywhere else is damage. The bits' marks are an even number of cycles apart, and
+// any three of the flag's have an odd gap, so bits never look like a flag.
+
+must not panic
+
+import ./order { Order, from_word, to_word, word_bits }
+
+const flag_cycles = 32
+const bit_cycles = 12
+pub const command_cycles = flag_cycles + word_bits * bit_cycles
+
+// The first cycle is the highest bit.
+const flag_marks: u32 = 0b1000_0000_0100_0000_0000_1000_0000_0100
+const zero_marks: u32 = 0b1000_1000_1000
+const one_marks: u32 = 0b0010_0010_0010
+
+// Returns whether each cycle of the order's command is marked.
+pub fn marks_for(order: Order) -> [Bool; command_cycles] {
+  word = to_word(order)
+  var marks = [false; command_cycles]
+  for at in 0..flag_cycles { marks[at] = (flag_marks >> (flag_cycles - 1 - at)) & 1 == 1 }
+  for bit in 0..word_bits {
+    pattern = if (word >> (word_bits - 1 - bit)) & 1 == 1 { one_marks } else { zero_marks }
+    start = flag_cycles + bit * bit_cycles
+    for at in 0..bit_cycles {
+      marks[start + at] = (pattern >> (bit_cycles - 1 - at)) & 1 == 1
+    }
+  }
+
+  marks
+}
+
+type CyclesLeft = u16 where it <= word_bits * bit_cycles
+
+// `recent` has the last 32 cycles' marks, and `word` the bits read since the flag, each with the
+// newest lowest. `cycles_left` is 0 between commands.
+pub type Reader { recent: u32, word: u64, cycles_left: CyclesLeft }
+
+pub fn Reader.new() -> Reader { Reader { recent: 0, word: 0, cycles_left: 0 } }
+
+// Takes the next cycle, and returns an order if that cycle completes a good command.
+pub fn Reader.push(edit self, is_marked: Bool) -> Order? {
+  @recent = (@recent <<% 1) | u32(Int(is_marked))
+
+  // A flag always starts over, so a command that was cut short can't swallow the next.
+  if is_flag(@recent) {
+    @word = 0
+    @cycles_left = word_bits * bit_cycles
+    return none
+  }
+
+  if @cycles_left == 0 { return none }
+  @cycles_left -= 1
+  if @cycles_left % bit_cycles != 0 { return none }
+  bit = last_bit(@recent) else {
+    @cycles_left = 0
+    return none
+  }
+
+  @word = (@word <<% 1) | bit
+  if @cycles_left == 0 { from_word(@word) } else { none }
+}
+
+fn is_flag(recent: u32) -> Bool { recent & ~flag_marks == 0 and recent.count_ones() >= 3 }
+
+// Returns the bit that the last 12 cycles spell, or none if they're blank or have a stray mark.
+fn last_bit(recent: u32) -> u64? {
+  marks = recent & ((1 << bit_cycles) - 1)
+  if marks == 0 { return none }
+  if marks & ~zero_marks == 0 { 0 } else if marks & ~one_marks == 0 { 1 } else { none }
+}
