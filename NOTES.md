@@ -22,3 +22,5 @@
 - An order that's refused isn't saved for later, but a later copy of it can still be obeyed.
 - Only the last order that was obeyed is remembered, and only until a restart. A copy is an order
   with the same group, serial number and length.
+- A cycle counts as heating only if crossings were seen at both its ends, a period apart. So an
+  outage or a missed crossing lengthens the minimum heating time, and never the pause.

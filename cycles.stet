@@ -1,0 +1,154 @@
+// Finds the wave's cycles in voltage samples, and keeps counting them when crossings go missing.
+//
+// A crossing is a rise from below -threshold to above +threshold within a quarter of a period, so
+// neither noise nor a dead line makes one. It's looked for only in a window around the time when
+// it's due. If the window closes first, the clock bridges the gap by counting the cycle anyway.
+
+must not panic
+
+// The periods that the clock can learn.
+const slowest_hertz = 50
+const fastest_hertz = 70
+
+// Times are in 256ths of a sample, so that bridging doesn't pile up rounding errors.
+const one_sample = 256
+
+// In samples a second. With fewer, a mark is lost in the error of measuring a cycle. The upper
+// limit is what the clock's counters hold.
+pub type SampleRate = u32 where 1000 <= it <= 1_000_000
+
+// The height of the unmarked wave, in the samples' units. On a lower wave, rounding hides a mark.
+pub type Peak = i16 where it >= 64
+
+// A cycle that just ended, and how many of the given samples it took to find that out.
+//
+// A cycle is steady if crossings were seen at both its ends, a period apart. Only then does it have
+// an energy, which is the sum of its samples' squares.
+pub data Tick { samples_used: Size, energy: u64? }
+
+// How the last cycle ended.
+type Ending = steady | off_beat | bridged
+
+pub type CycleClock {
+  pub readonly sample_rate: SampleRate,
+  threshold: i16,
+  period: u32,
+  pub readonly elapsed: u32,
+  energy: u64,
+  // For how many more samples a high one would complete a crossing.
+  rise_left: u16,
+  last_ending: Ending,
+}
+  claim @threshold > 0
+  claim period_at(@sample_rate, fastest_hertz) <= @period <= period_at(@sample_rate, slowest_hertz)
+  claim @elapsed < @period + reach(@period, @last_ending)
+  claim @energy <= (@elapsed + one_sample) * (1 << 22)
+
+pub fn CycleClock.new(sample_rate: SampleRate, peak: Peak) -> CycleClock {
+  CycleClock {
+    sample_rate,
+    threshold: peak / 8,
+    period: period_at(sample_rate, 60),
+    elapsed: 0,
+    energy: 0,
+    rise_left: 0,
+    last_ending: :bridged,
+  }
+}
+
+// Reads samples until a cycle ends. Returns none if it used them all, and no cycle ended.
+pub fn CycleClock.scan(edit self, samples: [i16]) -> Tick? {
+  claim if result is some(tick) { 1 <= tick.samples_used <= samples.size }
+
+  margin = reach(@period, @last_ending)
+  opens = @period - margin
+  closes = @period + margin
+
+  // Most samples come before the window opens, where only their energy matters.
+  early = min(max(Int(opens) - 1 - Int(@elapsed), 0) / one_sample, samples.size)
+  var elapsed = @elapsed + u32(early * one_sample)
+  var energy = @energy + energy_of(samples[..early])
+  var rise_left = if early > 0 { 0 } else { @rise_left }
+
+  for at in early..samples.size {
+    invariant elapsed == @elapsed + at * one_sample and elapsed < closes
+    invariant energy <= (elapsed + one_sample) * (1 << 22)
+
+    sample = samples[at]
+    elapsed += one_sample
+    if sample < -@threshold {
+      rise_left = u16(@period / (4 * one_sample) + 1)
+    } else if rise_left > 0 {
+      if sample > @threshold {
+        is_steady = @end_at_crossing(elapsed, sample)
+        return Tick { samples_used: at + 1, energy: if is_steady { energy } else { none } }
+      }
+
+      rise_left -= 1
+    }
+
+    if elapsed >= closes {
+      // The next cycle began when the crossing was due, and a rise that's under way carries over.
+      @elapsed = elapsed - @period
+      @energy = 0
+      @rise_left = rise_left
+      @last_ending = :bridged
+      return Tick { samples_used: at + 1, energy: none }
+    }
+
+    energy += square(sample)
+  }
+
+  (@elapsed, @energy, @rise_left) = (elapsed, energy, rise_left)
+  none
+}
+
+// Learns from a cycle's length, and starts the next with the sample that completed the crossing.
+// Returns whether the cycle was steady.
+fn CycleClock.end_at_crossing(edit self, length: u32, sample: i16) -> Bool {
+  error = Int(length) - Int(@period)
+  is_steady = @last_ending != :bridged and error.abs() <= Int(@period) / 16 + one_sample
+  @elapsed = 0
+  if @last_ending != :bridged {
+    shortest = Int(period_at(@sample_rate, fastest_hertz))
+    longest = Int(period_at(@sample_rate, slowest_hertz))
+    @period = u32((Int(@period) + error / 8).clamp(shortest, longest))
+  }
+
+  @energy = square(sample)
+  @rise_left = 0
+  @last_ending = if is_steady { :steady } else { :off_beat }
+  is_steady
+}
+
+// How early or late a crossing may be. A steady clock ignores more of the spikes between crossings.
+// Any other takes a crossing at any phase, so that it can't stay out of step with the wave.
+fn reach(period: u32, last_ending: Ending) -> u32 {
+  if last_ending == :steady { period / 4 } else { period / 2 }
+}
+
+inline fn period_at(sample_rate: SampleRate, hertz: u32) -> u32 {
+  require hertz > 0
+
+  sample_rate * one_sample / hertz
+}
+
+fn energy_of(samples: [i16]) -> u64 {
+  require samples.size < 1 << 32
+  claim result <= samples.size * (1 << 30)
+
+  var energy: u64 = 0
+  for at, sample in samples {
+    invariant energy <= at * (1 << 30)
+
+    energy += square(sample)
+  }
+
+  energy
+}
+
+fn square(sample: i16) -> u64 {
+  claim result <= 1 << 30
+
+  u64(i32(sample) * i32(sample))
+}
