@@ -41,9 +41,9 @@ type CyclesLeft = u16 where it <= word_bits * bit_cycles
 
 // `recent` has the last 32 cycles' marks, and `word` the bits read since the flag, each with the
 // newest lowest. `cycles_left` is 0 between commands.
-pub type Reader { recent: u32, word: u64, cycles_left: CyclesLeft }
+pub type Reader { word: u64, recent: u32, cycles_left: CyclesLeft }
 
-pub fn Reader.new() -> Reader { Reader { recent: 0, word: 0, cycles_left: 0 } }
+pub fn Reader.new() -> Reader { Reader { word: 0, recent: 0, cycles_left: 0 } }
 
 // Takes the next cycle, and returns an order if that cycle completes a good command.
 pub fn Reader.push(edit self, is_marked: Bool) -> Order? {

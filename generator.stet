@@ -6,12 +6,7 @@ pub module
 import math { tau }
 import random
 
-import ./frame { marks_for }
-import ./order
-
-pub type Seconds = order.Seconds
-
-pub type Order = order.Order
+import ./powerline { Order, marks_for }
 
 // A mark lowers only the first half of its cycle. It then falls within one of the listener's cycles
 // even if the sensor is wired backward, or is on the other leg of a split-phase line.
