@@ -10,6 +10,8 @@
 
 must not panic
 
+part proofs/frame
+
 import ./order { Order, from_word, to_word, word_bits }
 
 const flag_cycles = 32
