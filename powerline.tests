@@ -99,6 +99,22 @@ test "a stream of new orders still leaves the minimum heating time" {
   expect decisions[2].at - decisions[1].at == (2 * 608 - 300) * 32
 }
 
+// Square waves of any period can drag the clock about, or stop its crossings altogether.
+test "whatever follows a command, the heater is back on within 31 ms a cycle" (
+  halves: List<(i16, u8)>,
+) {
+  var samples = broadcast(noisy_generator(), [Order { ..pause_5s, pause_seconds: 1 }], 0)
+  samples.append(noisy_generator().idle(2))
+  end = samples.size + 4000
+  while samples.size < end {
+    samples.push(0)
+    for (level, size) in halves { samples.grow_by(size % 64, level) }
+  }
+
+  [off, on] = listen(samples[..end]) else panic("there should be one pause")
+  expect on.at - off.at <= 60 * 1920 * 31 / 1000
+}
+
 // memory_size rounds up as an allocator does, which only a long list makes negligible.
 test "the decoder's state is 88 bytes, settings and padding included" {
   count = 1 << 17

@@ -1,7 +1,9 @@
 // Rules about whole runs, which users can't import. Each function drives the real code, keeps its
-// own account of what the heater did, and is proved never to see the rule broken.
+// own account of what happened, and is proved never to see the rule broken.
+import ./cycles { CycleClock, Peak, SampleRate }
 import ./heater { Heater, Policy }
 import ./order { Order }
+import ./powerline { Listener }
 
 pub type Event = cycle(Bool) | heard(Order)
 
@@ -62,4 +64,39 @@ pub fn copies_add_nothing(policy: Policy, order: Order, events: [Event]) -> Bool
   }
 
   cycles_off <= asked
+}
+
+// Whatever the samples are, a cycle is counted at least every 30 ms, give or take a sample. So a
+// pause that's limited in cycles is limited in real time too.
+pub fn clock_never_stops(sample_rate: SampleRate, peak: Peak, chunks: [List<i16>]) -> Bool {
+  claim result
+
+  longest_wait = Int(sample_rate) * 30 / 1000 + 1
+  var clock = CycleClock(sample_rate, peak), waited = 0
+  for chunk in chunks {
+    invariant clock.sample_rate == sample_rate and 0 <= 256 * waited <= clock.elapsed
+
+    tick = clock.scan(chunk)
+    waited += tick?.samples_used else chunk.size
+    if waited > longest_wait { return false }
+    if tick is not none { waited = 0 }
+  }
+
+  true
+}
+
+// A relay that follows the decisions is never left off when the heater should be on, or the other
+// way around. Each decision is a change, at one of the chunk's samples.
+pub fn relay_keeps_up(edit listener: Listener, samples: [i16]) -> Bool {
+  claim result
+  claim terminates
+  claim never allocates
+
+  var is_relay_on = listener.is_heater_on(), is_sound = true
+  listener.feed(samples, decision => {
+    if decision.is_on == is_relay_on or decision.at >= samples.size { is_sound = false }
+    is_relay_on = decision.is_on
+  })
+
+  is_sound and is_relay_on == listener.is_heater_on()
 }
