@@ -71,9 +71,6 @@ pub fn CycleClock.scan(edit self, samples: [i16]) -> Tick? {
   var rise_left = if early > 0 { 0 } else { @rise_left }
 
   for at in early..samples.size {
-    invariant elapsed == @elapsed + at * one_sample and elapsed < closes
-    invariant energy <= (elapsed + one_sample) * (1 << 22)
-
     sample = samples[at]
     elapsed += one_sample
     if sample < -@threshold {
@@ -138,11 +135,7 @@ fn energy_of(samples: [i16]) -> u64 {
   claim result <= samples.size * (1 << 30)
 
   var energy: u64 = 0
-  for at, sample in samples {
-    invariant energy <= at * (1 << 30)
-
-    energy += square(sample)
-  }
+  for sample in samples { energy += square(sample) }
 
   energy
 }

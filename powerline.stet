@@ -3,7 +3,8 @@
 
 pub module
 
-must not panic
+// There's no `must not panic` here, since it would bind the caller's closure too. proved.stet shows
+// that `feed` itself never panics.
 
 import ./cycles { CycleClock }
 import ./frame { Reader }
@@ -36,6 +37,7 @@ pub type Listener { clock: CycleClock, finder: MarkFinder, reader: Reader, heate
 // The heater starts on.
 pub fn Listener.new(settings: Settings) -> Listener {
   claim result.is_heater_on()
+  claim never panics
 
   Settings { group, max_pause_seconds, min_heating_seconds, sample_rate, peak } = settings
   Listener {

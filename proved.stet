@@ -15,7 +15,6 @@ pub fn pipe_is_kept_warm(policy: Policy, events: [Event]) -> Bool {
   shortest_heating = 60 * Int(policy.min_heating_seconds)
   var heater = Heater(policy), cycles_off = 0, cycles_heated = 0
   for event in events {
-    invariant heater.policy == policy
     invariant if heater.is_on {
       cycles_heated + heater.cycles_left >= shortest_heating
     } else {
@@ -50,7 +49,6 @@ pub fn copies_add_nothing(policy: Policy, order: Order, events: [Event]) -> Bool
   asked = 60 * Int(order.pause_seconds)
   var heater = Heater(policy), cycles_off = 0
   for event in events {
-    invariant heater.policy == policy
     invariant if heater.last_obeyed != order { heater.is_on and cycles_off == 0 }
     invariant cycles_off + (if heater.is_on { 0 } else { Int(heater.cycles_left) }) <= asked
 
@@ -90,6 +88,7 @@ pub fn clock_never_stops(sample_rate: SampleRate, peak: Peak, chunks: [List<i16>
 pub fn relay_keeps_up(edit listener: Listener, samples: [i16]) -> Bool {
   claim result
   claim terminates
+  claim never panics
   claim never allocates
 
   var is_relay_on = listener.is_heater_on(), is_sound = true

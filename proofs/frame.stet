@@ -7,7 +7,6 @@ pub fn order_at_end(marks: [Bool]) -> Order? {
 
   var reader = Reader(), found: Order? = none
   for at, is_marked in marks {
-    invariant remembers(reader.recent, marks, at)
     invariant if reader.cycles_left > 0 {
       has_read(reader.word, 576 - reader.cycles_left, marks, at)
     }
@@ -16,7 +15,6 @@ pub fn order_at_end(marks: [Bool]) -> Order? {
 
     spec before = reader
     found = reader.push(is_marked)
-    proof remembers_next(before.recent, marks, at)
     proof if before.cycles_left % 12 == 1 and last_bit(reader.recent) is some(bit) {
       last_bit_is_spelled(reader.recent, marks, at + 1)
       spells_one_more(marks, at + 1, before.word, bit, (576 - before.cycles_left) / 12)
@@ -51,11 +49,6 @@ spec fn remembers(recent: u32, marks: [Bool], end: Int) -> Bool {
   end <= marks.size and every age in 0..12 {
     if age < end { has_bit(recent, age) == marks[end - 1 - age] }
   }
-}
-
-proof fn remembers_next(recent: u32, marks: [Bool], at: Int) {
-  require 0 <= at < marks.size, remembers(recent, marks, at)
-  claim remembers((recent <<% 1) | u32(Int(marks[at])), marks, at + 1)
 }
 
 proof fn last_bit_is_spelled(recent: u32, marks: [Bool], end: Int) {
