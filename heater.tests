@@ -32,6 +32,16 @@ test "a pause is as long as was ordered, up to the maximum, with or without powe
   expect heater.finish_pause(had_power: each(true, false)) == cycles
 }
 
+test "the longest pause and heating time are counted in full" {
+  var heater = Heater(Policy { group: 3, max_pause_seconds: 65_535, min_heating_seconds: 65_535 })
+  heater.run(3_932_099)
+  heater.consider(order_for(3, 1, 65_535))
+  expect heater.is_on
+  heater.run(1)
+  heater.consider(order_for(3, 1, 65_535))
+  expect heater.finish_pause() == 3_932_100
+}
+
 test "an order for another group is ignored" {
   var heater = warm_heater()
   heater.consider(order_for(each(0, 2, 4, 255), 1, 5))

@@ -1,10 +1,10 @@
 // Times a listener on a day of samples, in which it's ordered to pause every two minutes.
 import ../generator { Generator }
-import ../powerline { Listener, Order, Settings, command_cycles }
+import ../powerline { Listener, Order, SampleRate, Settings, command_cycles }
 
 const peak = 20_000
 
-fn time_a_day(sample_rate: u32, chunk_size: Size) {
+fn time_a_day(sample_rate: SampleRate, chunk_size: Size) {
   var generator = Generator(sample_rate, peak), samples = List<i16>()
   generator.noise = 200
 

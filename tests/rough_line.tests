@@ -69,6 +69,45 @@ test "the wave may be half or one and a half times its usual height" {
   expect paused_for_2s(listen(broadcast(generator_for(peak: each(10_000, 30_000)))))
 }
 
+type LowRate = Int where 1000 <= it <= 2500
+type TenthsOfHertz = Int where 500 <= it <= 700
+type Height = Int where 10_000 <= it <= 30_000
+type Missed = Int where 0 <= it <= 4
+
+test "those limits hold all at once, with crossings missed too" (
+  order: Order,
+  sample_rate: LowRate,
+  tenths: TenthsOfHertz,
+  height: Height,
+  is_reversed: Bool,
+  missed: Missed,
+  seed: u32,
+) {
+  var generator =
+    Generator(sample_rate, if is_reversed { -height } else { height }, F64(tenths) / 10.0, seed)
+  generator.noise = u16(height / 100)
+  var samples = broadcast(generator, Order { ..order, group: 3, pause_seconds: 2 })
+  var rng = random.new(seed)
+  cycle = lead_cycles + rng.below(command_cycles - 4)
+
+  // Positions are in quarters of a cycle. A reversed wave rises through 0 half a cycle later.
+  crossing = 4 * cycle + if is_reversed { 2 } else { 0 }
+  start = (crossing - 1) * sample_rate * 10 / (4 * tenths)
+  end = (crossing + 4 * missed - 2) * sample_rate * 10 / (4 * tenths)
+  if missed > 0 { samples[start..end].fill(0) }
+  decisions = listen(samples, Settings { ..settings, sample_rate: u32(sample_rate) })
+  expect paused_for_2s(decisions, F64(sample_rate) * 10.0 / F64(tenths))
+}
+
+test "the highest sample rate works too" {
+  samples = broadcast(generator_for(1_000_000))
+  [off, on] = listen(samples, Settings { ..settings, sample_rate: 1_000_000 })
+    else panic("there should be one pause")
+
+  // Noise of 1% of the peak moves a crossing by up to 27 samples.
+  expect (on.at - off.at - 2_000_000).abs() <= 54
+}
+
 test "the lowest peak is enough" {
   samples = broadcast(generator_for(peak: 64))
   expect paused_for_2s(listen(samples, Settings { ..settings, peak: 64 }))
@@ -186,6 +225,10 @@ test "no damage makes a command mean something else" (group: u8, damages: List<D
   var samples = broadcast(generator_for(), Order { ..pause_2s, group })
   for damage in damages { samples = damaged(samples, damage) }
 
+  // Cuts shorten the recording, which has to outlast the pause.
+  var generator = generator_for()
+  samples.append(generator.idle(130))
+
   // It's never taken for a neighboring group's.
   for bit in 0..8 {
     expect listen(samples, Settings { ..settings, group: group ^ (u8(1) << bit) }).is_empty()
@@ -194,6 +237,14 @@ test "no damage makes a command mean something else" (group: u8, damages: List<D
   // Its own group ignores it, or pauses for the time that was sent, to the nearest second.
   decisions = listen(samples, Settings { ..settings, group })
   expect decisions.is_empty() or decisions is [off, on] and (on.at - off.at + 960) / 1920 == 2
+}
+
+test "cuts at the very end of a command leave a whole pause, which outlasts the recording" {
+  samples = damaged(damaged(broadcast(generator_for()), :cut(484, 104)), :cut(968, 168))
+  expect listen(samples).size == 1
+  var generator = generator_for()
+  [off, on] = listen(samples + generator.idle(130)) else panic("there should be one pause")
+  expect on.at >= samples.size and (on.at - off.at + period / 2) / period == 120
 }
 
 test "noise alone never turns the heater off" (seed: u8, loudness: u16) {
