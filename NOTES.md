@@ -7,6 +7,9 @@
 - **Should a listener obey orders as soon as it starts?** It can't know whether it was restarted in
   a pause, so it heats for the minimum time first. After a blackout that restarts every listener,
   the village can't shed any heater for that long.
+- **Is a CRC sure enough for "a damaged command never turns the heater off"?** Damage that neatly
+  rewrites six or more bits can spell another good command, and no listener could tell. Lost marks
+  alone never can.
 
 ## Rules that must always hold
 1. A damaged command never turns my heater off.
@@ -24,3 +27,5 @@
   with the same group, serial number and length.
 - A cycle counts as heating only if crossings were seen at both its ends, a period apart. So an
   outage or a missed crossing lengthens the minimum heating time, and never the pause.
+- A pause starts one cycle after its command ends, since a mark is judged by the cycle after it.
+- No command ends a pause early.
