@@ -10,6 +10,9 @@
 - **Is a CRC sure enough for "a damaged command never turns the heater off"?** Damage that neatly
   rewrites six or more bits can spell another good command, and no listener could tell. Lost marks
   alone never can.
+- **How low a wave still counts as heating?** README.md allows half the usual height, so any cycle
+  with a fifth of the usual power (45% of the height) counts in full. A long brownout just above
+  that heats poorly, so choose the minimum with that margin.
 
 ## Rules that must always hold
 1. A damaged command never turns my heater off.
@@ -25,7 +28,8 @@
 - An order that's refused isn't saved for later, but a later copy of it can still be obeyed.
 - Only the last order that was obeyed is remembered, and only until a restart. A copy is an order
   with the same group, serial number and length.
-- A cycle counts as heating only if crossings were seen at both its ends, a period apart. So an
-  outage or a missed crossing lengthens the minimum heating time, and never the pause.
+- A cycle counts as heating only if crossings were seen at both its ends, a period apart, and it
+  had a fifth of the usual power. So an outage, a very low wave or a missed crossing lengthens the
+  minimum heating time, and never the pause.
 - A pause starts one cycle after its command ends, since a mark is judged by the cycle after it.
 - No command ends a pause early.

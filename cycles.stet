@@ -20,11 +20,14 @@ pub type SampleRate = u32 where 1000 <= it <= 1_000_000
 // The height of the unmarked wave, in the samples' units. On a lower wave, rounding hides a mark.
 pub type Peak = i16 where it >= 64
 
+// How many samples a cycle had, and the sum of their squares.
+pub data Cycle { size: u32, energy: u64 }
+
 // A cycle that just ended, and how many of the given samples it took to find that out.
 //
-// A cycle is steady if crossings were seen at both its ends, a period apart. Only then does it have
-// an energy, which is the sum of its samples' squares.
-pub data Tick { samples_used: Size, energy: u64? }
+// A cycle is steady if crossings were seen at both its ends, a period apart. Only then is it
+// measured.
+pub data Tick { samples_used: Size, steady: Cycle? }
 
 // How the last cycle ended.
 type Ending = steady | off_beat | bridged
@@ -78,7 +81,8 @@ pub fn CycleClock.scan(edit self, samples: [i16]) -> Tick? {
     } else if rise_left > 0 {
       if sample > @threshold {
         is_steady = @end_at_crossing(elapsed, sample)
-        return Tick { samples_used: at + 1, energy: if is_steady { energy } else { none } }
+        cycle = Cycle { size: elapsed / one_sample, energy }
+        return Tick { samples_used: at + 1, steady: if is_steady { cycle } else { none } }
       }
 
       rise_left -= 1
@@ -90,7 +94,7 @@ pub fn CycleClock.scan(edit self, samples: [i16]) -> Tick? {
       @energy = 0
       @rise_left = rise_left
       @last_ending = :bridged
-      return Tick { samples_used: at + 1, energy: none }
+      return Tick { samples_used: at + 1, steady: none }
     }
 
     energy += square(sample)

@@ -3,7 +3,7 @@ import ./generator { Generator }
 const peak = 20_000
 
 // A tick, and the position of the sample that caused it.
-data Found { at: Int, energy: u64? }
+data Found { at: Int, steady: Cycle? }
 
 fn scan_all(sample_rate: Int, samples: [i16], chunk_size: Int = 1 << 30) -> List<Found> {
   var clock = CycleClock(u32(sample_rate), peak), found = List<Found>(), at = 0
@@ -11,7 +11,7 @@ fn scan_all(sample_rate: Int, samples: [i16], chunk_size: Int = 1 << 30) -> List
     end = min(at + chunk_size, samples.size)
     if clock.scan(samples[at..end]) is some(tick) {
       at += tick.samples_used
-      found.push(Found { at: at - 1, energy: tick.energy })
+      found.push(Found { at: at - 1, steady: tick.steady })
     } else {
       at = end
     }
@@ -27,7 +27,7 @@ fn wave(sample_rate: Int, hertz: F64, cycles: Size) -> List<i16> {
   generator.idle(cycles)
 }
 
-fn is_steady(found: Found) -> Bool { found.energy is not none }
+fn is_steady(found: Found) -> Bool { found.steady is not none }
 
 test "each cycle is counted once, at any frequency and sample rate" {
   sample_rate = each(1000, 1920, 8000)
@@ -40,7 +40,8 @@ test "a full-scale wave at the highest sample rate has the right energy" {
   samples = List.filled_by(400_000, at => if at % 20_000 < 10_000 { i16(32_767) } else { -32_768 })
   found = scan_all(1_000_000, samples)
   expect found.size == 19
-  expect found[18].energy == u64(10_000 * (32_767 * 32_767 + 32_768 * 32_768))
+  expect found[18].steady
+    == Cycle { size: 20_000, energy: 10_000 * (32_767 * 32_767 + 32_768 * 32_768) }
 }
 
 test "the clock follows a drifting generator" {
@@ -107,13 +108,14 @@ fn plain_scan(sample_rate: Int, samples: [i16]) -> List<Found> {
 
     if sample > peak / 8 and at <= rise_deadline {
       was_steady = was_seen and (elapsed - period).abs() <= period / 16 + 256
-      found.push(Found { at, energy: if was_steady { u64(cycle.sum(v => v * v)) } else { none } })
+      measured = Cycle { size: u32(cycle.size), energy: u64(cycle.sum(v => v * v)) }
+      found.push(Found { at, steady: if was_steady { measured } else { none } })
       if was_seen { period += (elapsed - period) / 8 }
       period = period.clamp(sample_rate * 256 / 70, sample_rate * 256 / 50)
       (began, was_seen, rise_deadline) = (at * 256, true, -1)
       cycle.clear()
     } else if elapsed >= period + margin {
-      found.push(Found { at, energy: none })
+      found.push(Found { at, steady: none })
       (began, was_seen, was_steady) = (began + period, false, false)
     }
 

@@ -11,6 +11,7 @@ import ./frame { Reader }
 import ./heater { Heater, Policy }
 import ./marks { MarkFinder }
 import ./order as orders
+import ./power { PowerMeter }
 
 pub type Order = orders.Order
 pub type Seconds = orders.Seconds
@@ -32,7 +33,14 @@ pub data Settings {
 // The heater is to be switched, as of the sample at this position in the chunk.
 pub data Decision { at: Size, is_on: Bool }
 
-pub type Listener { clock: CycleClock, finder: MarkFinder, reader: Reader, heater: Heater }
+// The small parts come last, where they need no padding.
+pub type Listener {
+  clock: CycleClock,
+  finder: MarkFinder,
+  reader: Reader,
+  heater: Heater,
+  meter: PowerMeter,
+}
 
 // The heater starts on.
 pub fn Listener.new(settings: Settings) -> Listener {
@@ -45,6 +53,7 @@ pub fn Listener.new(settings: Settings) -> Listener {
     finder: MarkFinder(),
     reader: Reader(),
     heater: Heater(Policy { group, max_pause_seconds, min_heating_seconds }),
+    meter: PowerMeter(peak),
   }
 }
 
@@ -59,8 +68,9 @@ pub fn Listener.feed(edit self, samples: [i16], switch: fn(Decision)) {
   while @clock.scan(samples[used..]) is some(tick) {
     used += tick.samples_used
     was_on = @heater.is_on
-    @heater.count_cycle(had_power: tick.energy is not none)
-    if @reader.push(@finder.push(tick.energy)) is some(order) { @heater.consider(order) }
+    @heater.count_cycle(had_power: @meter.push(tick.steady))
+    is_marked = @finder.push(tick.steady?.energy)
+    if @reader.push(is_marked) is some(order) { @heater.consider(order) }
     if @heater.is_on != was_on { switch(Decision { at: used - 1, is_on: @heater.is_on }) }
   }
 }

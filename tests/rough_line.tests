@@ -188,6 +188,15 @@ test "time without power doesn't count as heating" {
   expect paused_for_2s(listen(outage + command + command, chosen))
 }
 
+test "a wave that's too low doesn't count as heating" {
+  chosen = Settings { ..settings, min_heating_seconds: 60, sample_rate: 4000 }
+  for (height, is_enough) in [(4000, false), (8800, false), (10_000, true)] {
+    var line = generator_for(4000, height)
+    samples = line.idle(70 * 60) + broadcast(generator_for(4000))
+    expect listen(samples, chosen).size == if is_enough { 2 } else { 0 }
+  }
+}
+
 test "a command with a bit changed on the line never turns the heater off" {
   for start in 32..command_cycles by 12 {
     var marks = marks_for(pause_2s), generator = generator_for()
