@@ -31,5 +31,7 @@
 - A cycle counts as heating only if crossings were seen at both its ends, a period apart, and it
   had a fifth of the usual power. So an outage, a very low wave or a missed crossing lengthens the
   minimum heating time, and never the pause.
+- Noise can pass for a cycle, so no cycle counts on a line where over a third keep failing that
+  test. After an outage of half a second or more, the first 48 good cycles don't count.
 - A pause starts one cycle after its command ends, since a mark is judged by the cycle after it.
 - No command ends a pause early.

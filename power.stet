@@ -1,16 +1,32 @@
 // Judges which cycles gave the heater enough power to count as heating.
+//
+// Loud noise on a dead line makes a steady, strong cycle up to a third of the time, so no single
+// cycle can be believed. The meter keeps a level of trust in the line, which a good cycle raises
+// and any other lowers twice as fast. A real wave keeps it up, and noise keeps it near 0.
 
 must not panic
 
 import ./cycles { Cycle, Peak }
 
-pub type PowerMeter { pub readonly peak: Peak }
+// Hours of the worst white noise raise the trust about halfway to this.
+const enough_trust = 48
 
-pub fn PowerMeter.new(peak: Peak) -> PowerMeter { PowerMeter { peak } }
+// The rest lets the line lose six cycles in a row, as four missed crossings can, and be believed.
+const full_trust = enough_trust + 12
+
+type Trust = u8 where it <= full_trust
+
+pub type PowerMeter { pub readonly peak: Peak, trust: Trust }
+
+// The line starts out trusted, so that a good one loses no time. A dead one soon uses that up.
+pub fn PowerMeter.new(peak: Peak) -> PowerMeter { PowerMeter { peak, trust: full_trust } }
 
 // Takes the next cycle, which is none if it wasn't steady, and returns whether it had power.
-pub fn PowerMeter.push(self, cycle: Cycle?) -> Bool {
-  cycle is some(steady) and is_strong(steady, @peak)
+pub fn PowerMeter.push(edit self, cycle: Cycle?) -> Bool {
+  is_good = cycle is some(steady) and is_strong(steady, @peak)
+  had_power = is_good and @trust >= enough_trust
+  @trust = if is_good { min(@trust + 1, full_trust) } else { @trust.saturating_sub(2) }
+  had_power
 }
 
 // The floor is a fifth of the usual power, which is half the peak's square. That leaves room for a

@@ -18,3 +18,33 @@ test "a cycle that wasn't steady had no power" {
   var meter = PowerMeter(1000)
   expect not meter.push(none)
 }
+
+// Returns how many of the cycles counted.
+fn PowerMeter.run(edit self, cycles: Int, is_good: Bool) -> Int {
+  cycle = Cycle { size: 20, energy: if is_good { 10_000_000 } else { 0 } }
+  var counted = 0
+  for _ in 0..cycles { counted += Int(@push(cycle)) }
+  counted
+}
+
+test "a short gap costs only its own cycles, and a long one 48 more" {
+  (gap, lost_after) = each((0, 0), (6, 0), (7, 2), (29, 46), (30, 48), (10_000, 48))
+  var meter = PowerMeter(1000)
+  expect meter.run(100, true) == 100
+  expect meter.run(gap, false) == 0
+  expect meter.run(100, true) == 100 - lost_after
+}
+
+test "a line that misses a crossing every 12 cycles is believed for good" {
+  var meter = PowerMeter(1000)
+  for _ in 0..1000 { expect meter.run(2, false) + meter.run(10, true) == 10 }
+}
+
+test "short bursts of good cycles on a dead line never add up" {
+  good = each(2, 20, 48)
+  var meter = PowerMeter(1000)
+  _ = meter.run(30, false)
+  for _ in 0..1000 {
+    expect meter.run(good, true) + meter.run(good / 2, false) == 0
+  }
+}

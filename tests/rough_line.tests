@@ -197,6 +197,26 @@ test "a wave that's too low doesn't count as heating" {
   }
 }
 
+// What a sensor picks up on a dead line. With more smoothing, the noise has fewer high frequencies.
+fn hiss(size: Size, deviation: F64, smoothing: F64 = 0.0, seed: Int = 0) -> List<i16> {
+  var rng = random.new(seed), level = 0.0
+  List.filled_by(size, _ => {
+    level = smoothing * level + (1.0 - smoothing * smoothing).sqrt() * deviation * rng.normal()
+    i16(level.to_int_clamped(-32_768, 32_767))
+  })
+}
+
+test "a noisy dead line doesn't count as heating" {
+  sample_rate = each(1000, 2000)
+  noise = hiss(120 * sample_rate, each(3000.0, 6000.0, 10_000.0, 20_000.0), each(0.0, 0.5, 0.9))
+  command = broadcast(generator_for(sample_rate))
+
+  // The command and the wave before it take 10.6 s, so just 0.4 s more would let it be obeyed.
+  chosen = Settings { ..settings, min_heating_seconds: 11, sample_rate: u32(sample_rate) }
+  expect listen(noise + command, chosen).is_empty()
+  expect listen(noise + command + command, chosen).size == 2
+}
+
 test "a command with a bit changed on the line never turns the heater off" {
   for start in 32..command_cycles by 12 {
     var marks = marks_for(pause_2s), generator = generator_for()
