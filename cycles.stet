@@ -6,6 +6,8 @@
 
 must not panic
 
+part proofs/cycles
+
 // The periods that the clock can learn.
 const slowest_hertz = 50
 const fastest_hertz = 70
@@ -63,6 +65,15 @@ pub fn CycleClock.new(sample_rate: SampleRate, peak: Peak) -> CycleClock {
 pub fn CycleClock.scan(edit self, samples: [i16]) -> Tick? {
   claim if result is some(tick) { 1 <= tick.samples_used <= samples.size }
 
+  // It does just what taking the samples one at a time would.
+  claim if result is some(tick) {
+    waited(old self, samples, tick.samples_used - 1) is some(clock)
+      and clock.step(samples[tick.samples_used - 1])
+        == Step { clock: self, tick: Tick { ..tick, samples_used: 1 } }
+  } else {
+    waited(old self, samples, samples.size) == self
+  }
+
   margin = reach(@period, @last_ending)
   opens = @period - margin
   closes = @period + margin
@@ -73,7 +84,12 @@ pub fn CycleClock.scan(edit self, samples: [i16]) -> Tick? {
   var energy = @energy + energy_of(samples[..early])
   var rise_left = if early > 0 { 0 } else { @rise_left }
 
+  proof early_samples_only_add_up(self, samples, early)
   for at in early..samples.size {
+    invariant waited(self, samples, at) is some(clock)
+      and is_same_cycle(clock, self)
+      and (clock.elapsed, clock.energy, clock.rise_left) == (elapsed, energy, rise_left)
+
     sample = samples[at]
     elapsed += one_sample
     if sample < -@threshold {
@@ -137,6 +153,7 @@ inline fn period_at(sample_rate: SampleRate, hertz: u32) -> u32 {
 fn energy_of(samples: [i16]) -> u64 {
   require samples.size < 1 << 32
   claim result <= samples.size * (1 << 30)
+  claim result == samples.sum(sample => Int(sample) * Int(sample))
 
   var energy: u64 = 0
   for sample in samples { energy += square(sample) }
