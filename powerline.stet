@@ -6,7 +6,9 @@ pub module
 // There's no `must not panic` here, since it would bind the caller's closure too. proved.stet shows
 // that `feed` itself never panics.
 
-import ./cycles { CycleClock }
+part proofs/powerline
+
+import ./cycles { Cycle, CycleClock }
 import ./frame { Reader }
 import ./heater { Heater, Policy }
 import ./marks { MarkFinder }
@@ -64,15 +66,57 @@ pub fn Listener.is_heater_on(self) -> Bool { @heater.is_on }
 //
 // The samples are the listener's only clock, so go on feeding it when the line is dead.
 pub fn Listener.feed(edit self, samples: [i16], switch: fn(Decision)) {
+  claim self == (old self).after(samples, samples.size)
+
   var used: Size = 0
-  while @clock.scan(samples[used..]) is some(tick) {
-    used += tick.samples_used
-    was_on = @heater.is_on
-    @heater.count_cycle(had_power: @meter.push(tick.steady))
-    is_marked = @finder.push(tick.steady?.energy)
-    if @reader.push(is_marked) is some(order) { @heater.consider(order) }
-    if @heater.is_on != was_on { switch(Decision { at: used - 1, is_on: @heater.is_on }) }
+  while @read_to_change(samples[used..]) is some(count) {
+    invariant used <= samples.size and self == (old self).after(samples, used)
+
+    proof runs_join(old self, samples, used, count)
+    used += count
+    switch(Decision { at: used - 1, is_on: @heater.is_on })
   }
+
+  proof runs_join(old self, samples, used, samples.size - used)
+}
+
+// Reads samples until the heater changes, and returns how many that took. Returns none if it used
+// them all, and nothing changed.
+fn Listener.read_to_change(edit self, samples: [i16]) -> Size? {
+  claim if result is some(count) { 1 <= count <= samples.size }
+  claim self == (old self).after(samples, result else samples.size)
+  claim (old self).changes(samples, result else samples.size)
+    == if result is some(count) { [Decision { at: count - 1, is_on: @heater.is_on }] } else { [] }
+  claim (result is none) == (@heater.is_on == old @heater.is_on)
+
+  was_on = @heater.is_on
+  var used: Size = 0
+  while @heater.is_on == was_on {
+    invariant used <= samples.size and self == (old self).after(samples, used)
+    invariant if @heater.is_on == was_on {
+      (old self).changes(samples, used) == []
+    } else {
+      used >= 1
+        and (old self).changes(samples, used) == [Decision { at: used - 1, is_on: @heater.is_on }]
+    }
+
+    tick = @clock.scan(samples[used..]) else {
+      proof only_the_clock_moves(old self, samples, used, samples.size - used)
+      return none
+    }
+
+    proof only_the_clock_moves(old self, samples, used, tick.samples_used - 1)
+    used += tick.samples_used
+    @end_cycle(tick.steady)
+  }
+
+  used
+}
+
+fn Listener.end_cycle(edit self, steady: Cycle?) {
+  @heater.count_cycle(had_power: @meter.push(steady))
+  is_marked = @finder.push(steady?.energy)
+  if @reader.push(is_marked) is some(order) { @heater.consider(order) }
 }
 
 pub const command_cycles = frame.command_cycles

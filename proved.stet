@@ -3,7 +3,7 @@
 import ./cycles { CycleClock, Peak, SampleRate }
 import ./heater { Heater, Policy }
 import ./order { Order }
-import ./powerline { Listener }
+import ./powerline { Decision, Listener }
 
 pub type Event = cycle(Bool) | heard(Order)
 
@@ -98,4 +98,49 @@ pub fn relay_keeps_up(edit listener: Listener, samples: [i16]) -> Bool {
   })
 
   is_sound and is_relay_on == listener.is_heater_on()
+}
+
+// A chunk has the same effect as its samples would have one at a time, and gives the same decisions
+// at the same samples. So a rule that's proved a sample at a time holds for chunks of any sizes.
+pub fn chunks_make_no_difference(listener: Listener, samples: [i16]) -> Bool {
+  claim result
+
+  var whole = listener, single = listener, decisions = List<Decision>()
+  for at, sample in samples {
+    invariant single == listener.after(samples, at) and decisions == listener.changes(samples, at)
+
+    if feed_one(edit single, sample) is some(is_on) { decisions.push(Decision { at, is_on }) }
+  }
+
+  feed_all(edit whole, samples) == decisions and whole == single
+}
+
+fn feed_all(edit listener: Listener, samples: [i16]) -> List<Decision> {
+  claim listener == (old listener).after(samples, samples.size)
+  claim result == (old listener).changes(samples, samples.size)
+
+  var decisions = List<Decision>()
+  spec start = listener
+  spec var done = 0
+  listener.feed(samples, decision => {
+    invariant 0 <= done <= samples.size and decisions == start.changes(samples, done)
+
+    spec done = decision.at + 1
+    decisions.push(decision)
+  })
+
+  decisions
+}
+
+// Returns what the relay is told to do at this sample, if anything.
+fn feed_one(edit listener: Listener, sample: i16) -> Bool? {
+  claim listener == (old listener).step(sample)
+  claim result
+    == if listener.is_heater_on() == (old listener).is_heater_on() {
+      none
+    } else {
+      listener.is_heater_on()
+    }
+
+  feed_all(edit listener, [sample]).first()?.is_on
 }
