@@ -39,7 +39,7 @@ pub type CycleClock {
   threshold: i16,
   period: u32,
   pub readonly elapsed: u32,
-  energy: u64,
+  pub readonly energy: u64,
   // For how many more samples a high one would complete a crossing.
   rise_left: u16,
   last_ending: Ending,
@@ -47,6 +47,7 @@ pub type CycleClock {
   claim @threshold > 0
   claim period_at(@sample_rate, fastest_hertz) <= @period <= period_at(@sample_rate, slowest_hertz)
   claim @elapsed < @period + reach(@period, @last_ending)
+  claim @last_ending == :bridged or @elapsed % one_sample == 0
   claim @energy <= (@elapsed + one_sample) * (1 << 22)
 
 pub fn CycleClock.new(sample_rate: SampleRate, peak: Peak) -> CycleClock {

@@ -23,6 +23,10 @@ pub fn PowerMeter.new(peak: Peak) -> PowerMeter { PowerMeter { peak, trust: full
 
 // Takes the next cycle, which is none if it wasn't steady, and returns whether it had power.
 pub fn PowerMeter.push(edit self, cycle: Cycle?) -> Bool {
+  claim if result {
+    cycle is some(steady) and 10 * steady.energy >= steady.size * (@peak * @peak)
+  }
+
   is_good = cycle is some(steady) and is_strong(steady, @peak)
   had_power = is_good and @trust >= enough_trust
   @trust = if is_good { min(@trust + 1, full_trust) } else { @trust.saturating_sub(2) }

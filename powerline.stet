@@ -37,11 +37,11 @@ pub data Decision { at: Size, is_on: Bool }
 
 // The small parts come last, where they need no padding.
 pub type Listener {
-  clock: CycleClock,
-  finder: MarkFinder,
-  reader: Reader,
-  heater: Heater,
-  meter: PowerMeter,
+  internal readonly clock: CycleClock,
+  internal readonly finder: MarkFinder,
+  internal readonly reader: Reader,
+  internal readonly heater: Heater,
+  internal readonly meter: PowerMeter,
 }
 
 // The heater starts on.

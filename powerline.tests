@@ -115,6 +115,28 @@ test "whatever follows a command, the heater is back on within 31 ms a cycle" (
   expect on.at - off.at <= 60 * 1920 * 31 / 1000
 }
 
+// These two show that the proved limits in real time, 1.86 and 0.72, aren't much looser than need
+// be.
+test "a wave that slows to 34 Hz stretches a pause to 1.7 times its length" {
+  var line = noisy_generator(50.0)
+  samples = line.idle(30) + line.send(Order { ..pause_5s, pause_seconds: 30 }) + line.idle(2)
+  line.target_hertz = 34.0
+  [off, on] = listen(samples + line.idle(1810)) else panic("there should be one pause")
+  expect (on.at - off.at) * 10 / (30 * 1920) == 17
+}
+
+test "a wave at 77 Hz shortens the heating time to 0.78 of its length" {
+  var listener = Listener(Settings { ..settings, min_heating_seconds: 100, sample_rate: 1000 })
+  var fast = Generator(1000, 20_000, 1000.0 / 13.0), used = 0
+  while listener.heater.cycles_left > 0 and used < 200_000 {
+    samples = fast.idle(1)
+    listener.feed(samples, _ => panic("there's nothing to decide"))
+    used += samples.size
+  }
+
+  expect used / 1000 == 78
+}
+
 // memory_size rounds up as an allocator does, which only a long list makes negligible.
 test "the decoder's state is 88 bytes, settings and padding included" {
   count = 1 << 17

@@ -3,7 +3,7 @@
 import ./cycles { CycleClock, Peak, SampleRate }
 import ./heater { Heater, Policy }
 import ./order { Order }
-import ./powerline { Decision, Listener }
+import ./powerline { Decision, Listener, Settings }
 
 pub type Event = cycle(Bool) | heard(Order)
 
@@ -113,6 +113,116 @@ pub fn chunks_make_no_difference(listener: Listener, samples: [i16]) -> Bool {
   }
 
   feed_all(edit whole, samples) == decisions and whole == single
+}
+
+// Whatever the samples are, the relay is never off for 1.86 times the maximum pause in real time.
+// That's 31 ms for each cycle, which is as slowly as a faulty sensor can make the clock run.
+pub fn every_pause_ends_in_time(settings: Settings, samples: [i16]) -> Bool {
+  claim result
+
+  rate = Int(settings.sample_rate)
+  longest_pause = Int(settings.max_pause_seconds) * rate * 186 / 100
+  var listener = Listener(settings), is_relay_on = true, samples_off = 0
+  spec var waited = 0
+  for sample in samples {
+    invariant is_set_to(listener, settings) and is_relay_on == listener.is_heater_on()
+    invariant 0 <= 256 * waited <= listener.clock.elapsed
+    invariant if is_relay_on {
+      samples_off == 0
+    } else {
+      1000 * (samples_off - 1 - waited)
+        <= 31 * rate * (60 * settings.max_pause_seconds - listener.heater.cycles_left)
+    }
+
+    spec waited = if listener.clock.step(sample).tick is none { waited + 1 } else { 0 }
+    is_relay_on = feed_one(edit listener, sample) else is_relay_on
+    samples_off = if is_relay_on { 0 } else { samples_off + 1 }
+    if samples_off > longest_pause { return false }
+  }
+
+  true
+}
+
+// Whatever the samples are, the relay is on for at least 72% of the minimum heating time, in real
+// time, before each pause. That's 12 ms for each cycle. The samples in that time also add up to as
+// much energy as a fifth of the usual power would give in it.
+pub fn every_pause_follows_real_heat(settings: Settings, samples: [i16]) -> Bool {
+  claim result
+
+  rate = Int(settings.sample_rate)
+  shortest_heating = Int(settings.min_heating_seconds) * rate * 72 / 100
+  peak_squared = Int(settings.peak) * Int(settings.peak)
+  var listener = Listener(settings), is_relay_on = true, samples_on = 0, energy: i128 = 0
+  spec var counted = 0
+  for at, sample in samples {
+    invariant is_set_to(listener, settings) and is_relay_on == listener.is_heater_on()
+    invariant 0 <= samples_on <= at and 0 <= energy <= at * (1 << 30) and counted >= 0
+    invariant if is_relay_on {
+      1000 * counted
+        >= 12 * rate * (60 * settings.min_heating_seconds - listener.heater.cycles_left)
+    } else {
+      counted == 0
+    }
+
+    invariant if is_relay_on { counted <= samples_on }
+    invariant if is_relay_on and listener.clock.began_at_crossing() {
+      256 * counted + listener.clock.elapsed < 256 * samples_on
+    }
+
+    invariant if is_relay_on {
+      counted * peak_squared <= 10 * (energy - listener.clock.energy)
+    }
+
+    spec size = heating_in(listener, sample)
+    proof heat_is_real(listener, sample)
+    decision = feed_one(edit listener, sample)
+    spec counted += size
+    if decision == false {
+      prove shortest_heating <= counted
+      prove shortest_heating * peak_squared <= counted * peak_squared
+      prove counted * peak_squared <= 10 * energy
+      if samples_on < shortest_heating { return false }
+      if 10 * energy < i128(shortest_heating) * peak_squared { return false }
+      (samples_on, energy) = (0, 0)
+      spec counted = 0
+    }
+
+    is_relay_on = decision else is_relay_on
+    if is_relay_on {
+      samples_on += 1
+      energy += Int(sample) * Int(sample)
+    }
+  }
+
+  true
+}
+
+// The size of the cycle that this sample ends, if it counts as heating. Otherwise it's 0.
+spec fn heating_in(listener: Listener, sample: i16) -> Int {
+  next = listener.step(sample)
+  is_counted = listener.is_heater_on()
+    and listener.heater.cycles_left > 0
+    and (not next.is_heater_on() or next.heater.cycles_left != listener.heater.cycles_left)
+  if is_counted { listener.clock.elapsed / 256 + 1 } else { 0 }
+}
+
+proof fn heat_is_real(listener: Listener, sample: i16) {
+  spec size = heating_in(listener, sample)
+  claim if size > 0 {
+    1000 * size >= 12 * listener.clock.sample_rate
+      and size * (listener.meter.peak * listener.meter.peak) <= 10 * listener.clock.energy
+      and listener.clock.began_at_crossing()
+      and listener.clock.step(sample).tick is not none
+  }
+
+  cycles.steady_cycles_take_time(listener.clock, sample)
+}
+
+spec fn is_set_to(listener: Listener, settings: Settings) -> Bool {
+  Settings { group, max_pause_seconds, min_heating_seconds, sample_rate, peak } = settings
+  listener.clock.sample_rate == sample_rate
+    and listener.meter.peak == peak
+    and listener.heater.policy == Policy { group, max_pause_seconds, min_heating_seconds }
 }
 
 fn feed_all(edit listener: Listener, samples: [i16]) -> List<Decision> {

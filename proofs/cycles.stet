@@ -44,6 +44,9 @@ pub fn CycleClock.step(self, sample: i16) -> Step {
   }
 }
 
+// Whether this cycle began at a crossing that was seen, and so may turn out to be steady.
+pub spec fn CycleClock.began_at_crossing(self) -> Bool { @last_ending != :bridged }
+
 // The clock after the first `count` samples, or none if one of them ends a cycle.
 pub spec fn waited(clock: CycleClock, samples: [i16], count: Int) -> CycleClock? {
   if count <= 0 or count > samples.size { return clock }
@@ -69,4 +72,14 @@ spec fn is_same_cycle(a: CycleClock, b: CycleClock) -> Bool {
     and a.threshold == b.threshold
     and a.period == b.period
     and a.last_ending == b.last_ending
+}
+
+// A steady cycle lasts at least 12 ms, and is measured from all the samples since the last one.
+pub proof fn steady_cycles_take_time(clock: CycleClock, sample: i16) {
+  claim if clock.step(sample).tick?.steady is some(cycle) {
+    1000 * cycle.size >= 12 * clock.sample_rate
+      and clock.began_at_crossing()
+      and cycle.size == clock.elapsed / 256 + 1
+      and cycle.energy == clock.energy
+  }
 }
