@@ -23,7 +23,6 @@ test "commands read back, with no gap between them" (orders: List<Order>) {
   expect read_all(marks) == orders
 }
 
-// The claim on order_at_end would also hold if it never found anything.
 expect order_at_end(marks_for(sample)) == sample
 
 test "a command is read whatever came before it" (before: List<Bool>, order: Order) {

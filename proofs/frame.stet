@@ -1,26 +1,88 @@
 part of frame
 
-// Whatever is on the line, an order is read only at the end of 48 runs of 12 cycles that spell its
-// word. This drives the real reader, and returns the order that the last cycle gave, if any.
+// The order whose command ends just before `end`, if any. Its flag ended 576 cycles ago, there's
+// been no other since, and the cycles after it spell a word with a good CRC.
+pub spec fn order_ending(marks: [Bool], end: Int) -> Order? {
+  if since_flag(marks, end) != 576 { return none }
+  from_word(try spelled_word(marks, end, 48))
+}
+
+// Three or four of the flag's marks are in the 32 cycles before `end`, and no other mark is.
+spec fn spells_flag(marks: [Bool], end: Int) -> Bool {
+  start = end - 32
+  found = Int(is_mark(marks, start))
+    + Int(is_mark(marks, start + 9))
+    + Int(is_mark(marks, start + 20))
+    + Int(is_mark(marks, start + 29))
+  found >= 3 and every at in 0..32 {
+    if is_mark(marks, start + at) { at == 0 or at == 9 or at == 20 or at == 29 }
+  }
+}
+
+spec fn is_mark(marks: [Bool], at: Int) -> Bool { 0 <= at < marks.size and marks[at] }
+
+// How many cycles before `end` the last flag ended.
+spec fn since_flag(marks: [Bool], end: Int) -> Int? {
+  claim if result is some(cycles) { 0 <= cycles < end }
+
+  if end <= 0 { return none }
+  if spells_flag(marks, end) { 0 } else { (try since_flag(marks, end - 1)) + 1 }
+}
+
+// The word that the cycles before `end` spell, or none if any of its bits is blank or spoiled.
+spec fn spelled_word(marks: [Bool], end: Int, bits: Int) -> u64? {
+  if bits <= 0 { return 0 }
+  earlier = try spelled_word(marks, end - 12, bits - 1)
+  if spells_bit(marks, end, false) { return (earlier <<% 1) | 0 }
+  if spells_bit(marks, end, true) { (earlier <<% 1) | 1 } else { none }
+}
+
+// The reader has been given the marks before `end`.
+pub spec fn Reader.has_read(self, marks: [Bool], end: Int) -> Bool {
+  0 <= end <= marks.size
+    and remembers(@recent, marks, end)
+    and if since_flag(marks, end) is some(cycles)
+        and cycles < 576
+        and spelled_word(marks, end - cycles % 12, cycles / 12) is some(word) {
+          @cycles_left == 576 - cycles and @word == word
+        } else {
+          @cycles_left == 0
+        }
+}
+
+// Whatever is on the line, the reader gives an order exactly when its command ends. This drives the
+// real reader, and returns the order that the last cycle gave, if any.
 pub fn order_at_end(marks: [Bool]) -> Order? {
+  claim result == order_ending(marks, marks.size)
   claim if result is some(order) { spells_word(marks, marks.size, to_word(order), 48) }
 
   var reader = Reader(), found: Order? = none
   for at, is_marked in marks {
-    invariant if reader.cycles_left > 0 {
-      has_read(reader.word, 576 - reader.cycles_left, marks, at)
-    }
+    invariant reader.has_read(marks, at) and found == order_ending(marks, at)
 
-    invariant if found is some(order) { spells_word(marks, at, to_word(order), 48) }
-
-    spec before = reader
-    found = reader.push(is_marked)
-    proof if before.cycles_left % 12 == 1 and last_bit(reader.recent) is some(bit) {
-      last_bit_is_spelled(reader.recent, marks, at + 1)
-      spells_one_more(marks, at + 1, before.word, bit, (576 - before.cycles_left) / 12)
-    }
+    found = reader.read_next(is_marked, proof_only(marks), proof_only(at))
   }
 
+  proof word_is_spelled(marks, marks.size, 48)
+  found
+}
+
+// This is `push`, with the marks so far for its claims to speak of.
+pub fn Reader.read_next(
+  edit self,
+  is_marked: Bool,
+  marks: ProofOnly<[Bool]>,
+  at: ProofOnly<Int>,
+) -> Order? {
+  proved require @has_read(marks, at) and at < marks.size and is_marked == marks[at]
+  claim @has_read(marks, at + 1)
+  claim result == order_ending(marks, at + 1)
+
+  spec before = @recent
+  found = @push(is_marked)
+  proof remembers_one_more(before, marks, at)
+  proof flag_is_spelled(@recent, marks, at + 1)
+  proof last_bit_is_spelled(@recent, marks, at + 1)
   found
 }
 
@@ -40,20 +102,46 @@ spec fn spells_word(marks: [Bool], end: Int, word: u64, bits: Int) -> Bool {
 
 spec fn has_bit(word: u64, bit: Int) -> Bool { 0 <= bit < 64 and (word >> bit) & 1 == 1 }
 
-// The flag ended `cycles` before `end`, and the word has each whole bit that was spelled since.
-spec fn has_read(word: u64, cycles: Int, marks: [Bool], end: Int) -> Bool {
-  cycles <= end and spells_word(marks, end - cycles % 12, word, cycles / 12)
+spec fn remembers(recent: u32, marks: [Bool], end: Int) -> Bool {
+  every age in 0..32 { has_bit(recent, age) == is_mark(marks, end - 1 - age) }
 }
 
-spec fn remembers(recent: u32, marks: [Bool], end: Int) -> Bool {
-  end <= marks.size and every age in 0..12 {
-    if age < end { has_bit(recent, age) == marks[end - 1 - age] }
-  }
+proof fn remembers_one_more(recent: u32, marks: [Bool], end: Int) {
+  require remembers(recent, marks, end)
+  claim remembers((recent <<% 1) | u32(Int(is_mark(marks, end))), marks, end + 1)
+}
+
+proof fn flag_is_spelled(recent: u32, marks: [Bool], end: Int) {
+  require remembers(recent, marks, end)
+  claim is_flag(recent) == spells_flag(marks, end)
 }
 
 proof fn last_bit_is_spelled(recent: u32, marks: [Bool], end: Int) {
-  require end >= 12, remembers(recent, marks, end)
-  claim if last_bit(recent) is some(bit) { spells_bit(marks, end, bit == 1) }
+  require end <= marks.size, remembers(recent, marks, end)
+  claim if end >= 12 {
+    last_bit(recent)
+      == if spells_bit(marks, end, false) {
+        0
+      } else if spells_bit(marks, end, true) {
+        1
+      } else {
+        none
+      }
+  }
+}
+
+proof fn word_is_spelled(marks: [Bool], end: Int, bits: Int) {
+  require 0 <= bits <= 48
+  claim if spelled_word(marks, end, bits) is some(word) { spells_word(marks, end, word, bits) }
+
+  if bits > 0 and spelled_word(marks, end - 12, bits - 1) is some(earlier) {
+    word_is_spelled(marks, end - 12, bits - 1)
+    if spells_bit(marks, end, false) {
+      spells_one_more(marks, end, earlier, 0, bits - 1)
+    } else if spells_bit(marks, end, true) {
+      spells_one_more(marks, end, earlier, 1, bits - 1)
+    }
+  }
 }
 
 proof fn spells_one_more(marks: [Bool], end: Int, word: u64, bit: u64, bits: Int) {
