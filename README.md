@@ -53,8 +53,9 @@ flag, and then 48 bits, highest first.
 | 1 | `..M...M...M.` |
 
 The bits are the group (8), the serial number (8), the pause in seconds (16, and not 0) and a
-CRC-16/EN-13757 of those. Three of the flag's marks and one of each bit's are enough, so a command
-survives up to four missed crossings in a row. A mark in any other place spoils it.
+CRC-16/EN-13757 of those. Three of the flag's marks and one of each bit's are enough, unless the first
+bit loses its first mark and what's left looks like a later flag. A command survives up to four
+missed crossings in a row. A mark in any other place spoils it.
 
 ## What's proved
 - Whatever orders are heard, no pause has more cycles than the maximum, and the heater then gets its

@@ -6,13 +6,15 @@
 //
 // A missed crossing hides marks, so the flag is read from any three of its marks, and a bit from
 // any one. A mark anywhere else is damage. The bits' marks are an even number of cycles apart, and
-// any three of the flag's have an odd gap, so bits never look like a flag.
+// any three of the flag's have an odd gap, so bits never look like a flag. The end of a flag and
+// the first bit or two can, if that bit has lost its first mark and others are lost too. The
+// command is then dropped.
 
 must not panic
 
-part proofs/frame
+part proofs/frame, proofs/sending
 
-import ./order { Order, from_word, to_word, word_bits }
+import ./order { Order, every_order_reads_back, from_word, to_word, word_bits }
 
 const flag_cycles = 32
 const bit_cycles = 12
@@ -25,13 +27,24 @@ const one_marks: u32 = 0b0010_0010_0010
 
 // Returns whether each cycle of the order's command is marked.
 pub fn marks_for(order: Order) -> [Bool; command_cycles] {
+  claim every at in 0..608 { result[at] == is_sent(to_word(order), at) }
+
   word = to_word(order)
   var marks = [false; command_cycles]
-  for at in 0..flag_cycles { marks[at] = (flag_marks >> (flag_cycles - 1 - at)) & 1 == 1 }
+  for at in 0..flag_cycles {
+    invariant every done in 0..at { marks[done] == is_sent(word, done) }
+
+    marks[at] = (flag_marks >> (flag_cycles - 1 - at)) & 1 == 1
+  }
+
   for bit in 0..word_bits {
+    invariant every done in 0..32 + 12 * bit { marks[done] == is_sent(word, done) }
+
     pattern = if (word >> (word_bits - 1 - bit)) & 1 == 1 { one_marks } else { zero_marks }
     start = flag_cycles + bit * bit_cycles
     for at in 0..bit_cycles {
+      invariant every done in 0..start + at { marks[done] == is_sent(word, done) }
+
       marks[start + at] = (pattern >> (bit_cycles - 1 - at)) & 1 == 1
     }
   }

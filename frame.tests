@@ -63,6 +63,13 @@ test "a flag with two marks left isn't one" {
   expect read_all(marks).is_empty()
 }
 
+test "scattered losses that leave what looks like a later flag drop the command" {
+  (group, lost): (u8, List<Int>) = each((128, [20, 34]), (0, [32, 36, 44, 48]))
+  var marks = marks_for(Order { ..sample, group })
+  for at in lost { marks[at] = false }
+  expect read_all(marks).is_empty()
+}
+
 test "a stray mark anywhere spoils the command" {
   for at in 0..command_cycles {
     var marks = marks_for(sample)
