@@ -4,6 +4,7 @@ import ./cycles { CycleClock, Peak, SampleRate }
 import ./heater { Heater, Policy }
 import ./order { Order }
 import ./powerline { Decision, Listener, Settings }
+import ./proofs/observer { Observer }
 
 pub type Event = cycle(Bool) | heard(Order)
 
@@ -192,6 +193,75 @@ pub fn every_pause_follows_real_heat(settings: Settings, samples: [i16]) -> Bool
       samples_on += 1
       energy += Int(sample) * Int(sample)
     }
+  }
+
+  true
+}
+
+// Whatever the samples are, the relay goes off exactly when a command for its group ends, if that
+// isn't a copy of the last one obeyed and the heater has had its powered cycles. It then stays off
+// for exactly as many cycles as were ordered, up to the maximum.
+pub fn relay_obeys_its_commands(settings: Settings, samples: [i16]) -> Bool {
+  claim result
+
+  shortest_heating = 60 * Int(settings.min_heating_seconds)
+  var listener = Listener(settings), observer = Observer(settings), is_relay_on = true
+  var pause_left = 0, cycles_heated = 0, last_obeyed: Order? = none
+  for sample in samples {
+    invariant is_set_to(listener, settings) and observer.is_in_step(listener)
+    invariant is_relay_on == listener.is_heater_on() and last_obeyed == listener.heater.last_obeyed
+    invariant if is_relay_on {
+      pause_left == 0 and listener.heater.cycles_left == max(shortest_heating - cycles_heated, 0)
+    } else {
+      cycles_heated == 0 and listener.heater.cycles_left == pause_left
+    }
+
+    is_relay_on = feed_one(edit listener, sample) else is_relay_on
+    if observer.push(sample) is some(seen) {
+      if pause_left > 0 { pause_left -= 1 } else if seen.had_power { cycles_heated += 1 }
+      if seen.order is some(order)
+          and order.group == settings.group
+          and last_obeyed != order
+          and cycles_heated >= shortest_heating {
+        pause_left = 60 * Int(min(order.pause_seconds, settings.max_pause_seconds))
+        (cycles_heated, last_obeyed) = (0, order)
+      }
+    }
+
+    if is_relay_on != (pause_left == 0) { return false }
+  }
+
+  true
+}
+
+// The relay is only ever off on account of good commands for its group, and for no longer in all
+// than they asked. A command that repeats the one before it for that group asks for nothing.
+pub fn relay_is_off_only_as_asked(settings: Settings, samples: [i16]) -> Bool {
+  claim result
+
+  var listener = Listener(settings), observer = Observer(settings), is_relay_on = true
+  var cycles_allowed = 0, latest: Order? = none
+  for sample in samples {
+    invariant is_set_to(listener, settings) and observer.is_in_step(listener)
+    invariant is_relay_on == listener.is_heater_on()
+    invariant cycles_allowed
+      >= (if is_relay_on { 0 } else { Int(listener.heater.cycles_left) })
+        + if latest is some(order) and listener.heater.last_obeyed != order {
+          60 * order.pause_seconds
+        } else {
+          0
+        }
+
+    if observer.push(sample) is some(seen) {
+      if not is_relay_on { cycles_allowed -= 1 }
+      if seen.order is some(order) and order.group == settings.group and latest != order {
+        cycles_allowed += 60 * Int(order.pause_seconds)
+        latest = order
+      }
+    }
+
+    is_relay_on = feed_one(edit listener, sample) else is_relay_on
+    if not is_relay_on and cycles_allowed <= 0 { return false }
   }
 
   true

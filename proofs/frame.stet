@@ -149,3 +149,28 @@ proof fn spells_one_more(marks: [Bool], end: Int, word: u64, bit: u64, bits: Int
   require spells_word(marks, end - 12, word, bits), spells_bit(marks, end, bit == 1)
   claim spells_word(marks, end, (word <<% 1) | bit, bits + 1)
 }
+
+pub proof fn later_marks_change_nothing(reader: Reader, marks: [Bool], is_marked: Bool) {
+  require reader.has_read(marks, marks.size)
+  claim reader.has_read(marks + [is_marked], marks.size)
+
+  flag_stays(marks, is_marked, marks.size)
+  if since_flag(marks, marks.size) is some(cycles) {
+    word_stays(marks, is_marked, marks.size - cycles % 12, cycles / 12)
+  }
+}
+
+proof fn flag_stays(marks: [Bool], is_marked: Bool, end: Int) {
+  require end <= marks.size
+  claim since_flag(marks + [is_marked], end) == since_flag(marks, end)
+
+  if end > 0 { flag_stays(marks, is_marked, end - 1) }
+}
+
+proof fn word_stays(marks: [Bool], is_marked: Bool, end: Int, bits: Int) {
+  require end <= marks.size
+  claim spelled_word(marks + [is_marked], end, bits) == spelled_word(marks, end, bits)
+  decreases bits
+
+  if bits > 0 { word_stays(marks, is_marked, end - 12, bits - 1) }
+}
