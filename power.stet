@@ -14,9 +14,9 @@ const enough_trust = 48
 // The rest lets the line lose six cycles in a row, as four missed crossings can, and be believed.
 const full_trust = enough_trust + 12
 
-type Trust = u8 where it <= full_trust
+pub type Trust = u8 where it <= full_trust
 
-pub type PowerMeter { pub readonly peak: Peak, trust: Trust }
+pub type PowerMeter { pub readonly peak: Peak, pub readonly trust: Trust }
 
 // The line starts out trusted, so that a good one loses no time. A dead one soon uses that up.
 pub fn PowerMeter.new(peak: Peak) -> PowerMeter { PowerMeter { peak, trust: full_trust } }

@@ -1,8 +1,10 @@
 // Rules about whole runs, which users can't import. Each function drives the real code, keeps its
 // own account of what happened, and is proved never to see the rule broken.
-import ./cycles { CycleClock, Peak, SampleRate }
+import ./cycles { Cycle, CycleClock, Peak, SampleRate }
 import ./heater { Heater, Policy }
+import ./marks { MarkFinder }
 import ./order { Order }
+import ./power { PowerMeter }
 import ./powerline { Decision, Listener, Settings }
 import ./proofs/observer { Observer }
 
@@ -82,6 +84,46 @@ pub fn clock_never_stops(sample_rate: SampleRate, peak: Peak, chunks: [List<i16>
   }
 
   true
+}
+
+// Whatever came before, a line that has come back counts as heating from its 49th good cycle on.
+// One that has been good from the start loses nothing. So noise can't keep a heater from ever being
+// shed.
+pub fn good_line_is_believed(peak: Peak, before: [Cycle?], good: [Cycle]) -> Bool {
+  proved require every cycle in good { 10 * cycle.energy >= cycle.size * (peak * peak) }
+  claim result
+
+  var meter = PowerMeter(peak)
+  for cycle in before { _ = meter.push(cycle) }
+  for at, cycle in good {
+    invariant meter.peak == peak and meter.trust >= if before.is_empty() { 48 } else { min(at, 48) }
+
+    if not meter.push(cycle) and (before.is_empty() or at >= 48) { return false }
+  }
+
+  true
+}
+
+// Whether the middle cycle is taken for a mark, which doesn't depend on what came earlier.
+pub fn is_middle_a_mark(edit finder: MarkFinder, before: u64?, middle: u64?, after: u64?) -> Bool {
+  // A dip of 4% to 25% from both neighbors is a mark.
+  claim if before is some(a) and middle is some(dip) and after is some(b) and dip > 0 {
+    if 100 * dip <= 96 * min(a, b) and 100 * dip >= 75 * max(a, b) { result }
+  }
+
+  // Nothing else is, but for rounding. So neither a gap nor a change that lasts makes one.
+  claim if result {
+    before is some(a)
+      and middle is some(dip)
+      and after is some(b)
+      and dip < min(a, b)
+      and 100 * (dip - 1) < 96 * min(a, b)
+      and 100 * dip >= 75 * max(a, b)
+  }
+
+  _ = finder.push(before)
+  _ = finder.push(middle)
+  finder.push(after)
 }
 
 // A relay that follows the decisions is never left off when the heater should be on, or the other
