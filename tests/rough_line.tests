@@ -217,6 +217,22 @@ test "a noisy dead line doesn't count as heating" {
   expect listen(noise + command + command, chosen).size == 2
 }
 
+type LowHeight = Int where 0 <= it <= 4000
+
+test "no noise counts as heating, on a dead line or a very low wave" (
+  sample_rate: LowRate,
+  height: LowHeight,
+  deviation: u16,
+  smoothing: u8,
+  seed: u32,
+) {
+  var samples = hiss(60 * sample_rate, F64(deviation), F64(smoothing) / 256.0, seed)
+  var low = Generator(sample_rate, height)
+  for at, sample in low.idle(3590) { samples[at] = samples[at].saturating_add(sample) }
+  chosen = Settings { ..settings, min_heating_seconds: 11, sample_rate: u32(sample_rate) }
+  expect listen(samples + broadcast(generator_for(sample_rate)), chosen).is_empty()
+}
+
 test "a command with a bit changed on the line never turns the heater off" {
   for start in 32..command_cycles by 12 {
     var marks = marks_for(pause_2s), generator = generator_for()
@@ -278,6 +294,9 @@ test "cuts at the very end of a command leave a whole pause, which outlasts the 
 
 test "noise alone never turns the heater off" (seed: u8, loudness: u16) {
   var generator = Generator(1920, 20_000, seed: seed)
+
+  // The heater has to have had its time, or it would refuse even a good command.
+  warm_up = generator.idle(70)
   generator.noise = loudness
-  expect listen(generator.idle(2000)).is_empty()
+  expect listen(warm_up + generator.idle(2000)).is_empty()
 }
