@@ -31,15 +31,8 @@ pub fn marks_for(order: Order) -> [Bool; command_cycles] {
 
   word = to_word(order)
   var marks = [false; command_cycles]
-  for at in 0..flag_cycles {
-    invariant every done in 0..at { marks[done] == is_sent(word, done) }
-
-    marks[at] = (flag_marks >> (flag_cycles - 1 - at)) & 1 == 1
-  }
-
+  for at in 0..flag_cycles { marks[at] = (flag_marks >> (flag_cycles - 1 - at)) & 1 == 1 }
   for bit in 0..word_bits {
-    invariant every done in 0..32 + 12 * bit { marks[done] == is_sent(word, done) }
-
     pattern = if (word >> (word_bits - 1 - bit)) & 1 == 1 { one_marks } else { zero_marks }
     start = flag_cycles + bit * bit_cycles
     for at in 0..bit_cycles {

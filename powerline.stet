@@ -70,6 +70,7 @@ pub fn Listener.feed(edit self, samples: [i16], switch: fn(Decision)) {
 
   var used: Size = 0
   while @read_to_change(samples[used..]) is some(count) {
+    // The listener is where the samples so far would have left it, taken one at a time.
     invariant used <= samples.size and self == (old self).after(samples, used)
 
     proof runs_join(old self, samples, used, count)

@@ -222,8 +222,6 @@ pub fn every_pause_follows_real_heat(settings: Settings, samples: [i16]) -> Bool
     spec counted += size
     if decision == false {
       prove shortest_heating <= counted
-      prove shortest_heating * peak_squared <= counted * peak_squared
-      prove counted * peak_squared <= 10 * energy
       if samples_on < shortest_heating { return false }
       if 10 * energy < i128(shortest_heating) * peak_squared { return false }
       (samples_on, energy) = (0, 0)
@@ -345,6 +343,7 @@ fn feed_all(edit listener: Listener, samples: [i16]) -> List<Decision> {
   spec start = listener
   spec var done = 0
   listener.feed(samples, decision => {
+    // The list has every change up to the last decision.
     invariant 0 <= done <= samples.size and decisions == start.changes(samples, done)
 
     spec done = decision.at + 1

@@ -58,6 +58,7 @@ pub fn order_at_end(marks: [Bool]) -> Order? {
 
   var reader = Reader(), found: Order? = none
   for at, is_marked in marks {
+    // The reader's state is just what the marks so far say it should be.
     invariant reader.has_read(marks, at) and found == order_ending(marks, at)
 
     found = reader.read_next(is_marked, proof_only(marks), proof_only(at))
@@ -78,9 +79,7 @@ pub fn Reader.read_next(
   claim @has_read(marks, at + 1)
   claim result == order_ending(marks, at + 1)
 
-  spec before = @recent
   found = @push(is_marked)
-  proof remembers_one_more(before, marks, at)
   proof flag_is_spelled(@recent, marks, at + 1)
   proof last_bit_is_spelled(@recent, marks, at + 1)
   found
@@ -104,11 +103,6 @@ spec fn has_bit(word: u64, bit: Int) -> Bool { 0 <= bit < 64 and (word >> bit) &
 
 spec fn remembers(recent: u32, marks: [Bool], end: Int) -> Bool {
   every age in 0..32 { has_bit(recent, age) == is_mark(marks, end - 1 - age) }
-}
-
-proof fn remembers_one_more(recent: u32, marks: [Bool], end: Int) {
-  require remembers(recent, marks, end)
-  claim remembers((recent <<% 1) | u32(Int(is_mark(marks, end))), marks, end + 1)
 }
 
 proof fn flag_is_spelled(recent: u32, marks: [Bool], end: Int) {
@@ -136,18 +130,7 @@ proof fn word_is_spelled(marks: [Bool], end: Int, bits: Int) {
 
   if bits > 0 and spelled_word(marks, end - 12, bits - 1) is some(earlier) {
     word_is_spelled(marks, end - 12, bits - 1)
-    if spells_bit(marks, end, false) {
-      spells_one_more(marks, end, earlier, 0, bits - 1)
-    } else if spells_bit(marks, end, true) {
-      spells_one_more(marks, end, earlier, 1, bits - 1)
-    }
   }
-}
-
-proof fn spells_one_more(marks: [Bool], end: Int, word: u64, bit: u64, bits: Int) {
-  require bit <= 1, 0 <= bits < 48
-  require spells_word(marks, end - 12, word, bits), spells_bit(marks, end, bit == 1)
-  claim spells_word(marks, end, (word <<% 1) | bit, bits + 1)
 }
 
 pub proof fn later_marks_change_nothing(reader: Reader, marks: [Bool], is_marked: Bool) {
@@ -155,9 +138,6 @@ pub proof fn later_marks_change_nothing(reader: Reader, marks: [Bool], is_marked
   claim reader.has_read(marks + [is_marked], marks.size)
 
   flag_stays(marks, is_marked, marks.size)
-  if since_flag(marks, marks.size) is some(cycles) {
-    word_stays(marks, is_marked, marks.size - cycles % 12, cycles / 12)
-  }
 }
 
 proof fn flag_stays(marks: [Bool], is_marked: Bool, end: Int) {
@@ -165,12 +145,4 @@ proof fn flag_stays(marks: [Bool], is_marked: Bool, end: Int) {
   claim since_flag(marks + [is_marked], end) == since_flag(marks, end)
 
   if end > 0 { flag_stays(marks, is_marked, end - 1) }
-}
-
-proof fn word_stays(marks: [Bool], is_marked: Bool, end: Int, bits: Int) {
-  require end <= marks.size
-  claim spelled_word(marks + [is_marked], end, bits) == spelled_word(marks, end, bits)
-  decreases bits
-
-  if bits > 0 { word_stays(marks, is_marked, end - 12, bits - 1) }
 }

@@ -14,11 +14,6 @@ pub fn sent_order_is_read(before: [Bool], order: Order, gap_start: u16, gap_size
 
   var command = marks_for(order)
   for at in 0..command_cycles {
-    invariant every i in 0..608 {
-      command[i]
-        == (is_sent(to_word(order), i) and not (i < at and gap_start <= i < gap_start + gap_size))
-    }
-
     if 0 <= at - gap_start < gap_size { command[at] = false }
   }
 
@@ -47,29 +42,9 @@ pub proof fn enough_marks_are_read(marks: [Bool], start: Int, order: Order) {
     )
   }
 
-  prove spells_bit(marks, start + 44, has_bit(to_word(order), 47))
-  prove spells_bit(marks, start + 56, has_bit(to_word(order), 46))
-  prove every late in 1..577 { not spells_flag(marks, start + 32 + late) } by {
-    no_later_flag(marks, start, late)
-  }
-
   flag_is_the_last(marks, start + 32, 576)
   word_is_read(marks, start + 608, to_word(order), 48)
   every_order_reads_back(order)
-}
-
-proof fn no_later_flag(marks: [Bool], start: Int, late: Int) {
-  require 0 <= start, start + 608 <= marks.size, 1 <= late <= 576
-  require spells_flag(marks, start + 32)
-  require every at in 32..608 {
-    if marks[start + at] { at % 2 == 0 }
-  }
-
-  require marks[start + 32]
-    or marks[start + 34]
-    or marks[start + 20] and (marks[start + 44] or marks[start + 46])
-  require any at in 44..56 { marks[start + at] }
-  claim not spells_flag(marks, start + 32 + late)
 }
 
 proof fn flag_is_the_last(marks: [Bool], end: Int, cycles: Int) {
@@ -87,12 +62,6 @@ proof fn word_is_read(marks: [Bool], end: Int, word: u64, bits: Int) {
 
   if bits > 0 {
     prove spells_bit(marks, end, has_bit(word, 0))
-    prove every bit in 0..bits - 1 {
-      spells_bit(marks, end - 12 - 12 * bit, has_bit(word >> 1, bit))
-    } by {
-      prove has_bit(word >> 1, bit) == has_bit(word, bit + 1)
-      prove spells_bit(marks, end - 12 * (bit + 1), has_bit(word, bit + 1))
-    }
 
     word_is_read(marks, end - 12, word >> 1, bits - 1)
   }
@@ -107,30 +76,5 @@ proof fn gap_is_survived(marks: [Bool], start: Int, order: Order, gap_start: Int
 
   claim order_ending(marks, start + 608) == order
 
-  prove every bit in 0..48 {
-    spells_bit(marks, start + 608 - 12 * bit, has_bit(to_word(order), bit))
-  } by {
-    bit_survives(marks, start, to_word(order), gap_start, gap_size, bit)
-  }
-
   enough_marks_are_read(marks, start, order)
-}
-
-proof fn bit_survives(
-  marks: [Bool],
-  start: Int,
-  word: u64,
-  gap_start: Int,
-  gap_size: Int,
-  bit: Int,
-) {
-  require 0 <= start, start + 608 <= marks.size, gap_size <= 8, 0 <= bit < 48
-  require every at in 0..608 {
-    marks[start + at] == (is_sent(word, at) and not gap_start <= at < gap_start + gap_size)
-  }
-
-  claim spells_bit(marks, start + 608 - 12 * bit, has_bit(word, bit))
-
-  spec first = 596 - 12 * bit + if has_bit(word, bit) { 2 } else { 0 }
-  prove marks[start + first] or marks[start + first + 8]
 }
