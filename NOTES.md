@@ -2,8 +2,9 @@
 
 ## Open questions
 - **Is the maximum pause in the generator's time, or the wall clock's?** SPEC.md makes cycles the
-  clock, so a second here is 60 cycles, and a pause of 10 minutes lasts 12 at 50 Hz. Choose the
-  maximum with that margin.
+  clock, so a second here is 60 cycles, and a pause of 10 minutes lasts 12 at 50 Hz. A faulty
+  sensor could make that nearly 19, or cut 10 minutes of heating to just over 7. Choose the limits
+  with those margins.
 - **Should a listener obey orders as soon as it starts?** It can't know whether it was restarted in
   a pause, so it heats for the minimum time first. After a blackout that restarts every listener,
   the village can't shed any heater for that long.
@@ -18,7 +19,8 @@
 1. A damaged command never turns my heater off.
 2. A command for another group never turns my heater off.
 3. Every pause ends by itself within my maximum, even if the wave disappears.
-4. After a pause, my heater gets its minimum heating time, whatever is ordered.
+4. After a pause, my heater gets its minimum heating time, whatever is ordered. A dead line,
+   noise and a very low wave aren't heating.
 5. A repeated copy of a command never extends the pause.
 6. A good command for my group is obeyed once the heater has had its time, even if the frequency
    drifts or a crossing is missed.
@@ -32,6 +34,7 @@
   had a fifth of the usual power. So an outage, a very low wave or a missed crossing lengthens the
   minimum heating time, and never the pause.
 - Noise can pass for a cycle, so no cycle counts on a line where over a third keep failing that
-  test. After an outage of half a second or more, the first 48 good cycles don't count.
+  test. After an outage of half a second or more, the first 48 good cycles don't count. A few
+  cycles of noise may count just after the line dies, or the listener starts.
 - A pause starts one cycle after its command ends, since a mark is judged by the cycle after it.
 - No command ends a pause early.

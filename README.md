@@ -34,6 +34,7 @@ This prints `off`, and then `on`. For a whole village, run `stet run demo/main.s
 - The heater starts on, and owes its minimum heating time. `is_heater_on()` gives its state, and a
   decision's `at` is the sample in the chunk at which it changed.
 - **A second is 60 cycles,** as on a plug-in clock, so times stretch by a fifth at 50 Hz.
+- Heating counts only while there's a steady wave with a fifth of the usual power or more.
 - **Keep feeding it when the line is dead.** The samples are its only clock.
 - Samples are `i16`s centered on 0, at 1,000 to 1,000,000 a second, and `peak` is the wave's usual
   height. The wave may drift from 50 to 70 Hz, and from half to one and a half times `peak`.
@@ -53,30 +54,49 @@ flag, and then 48 bits, highest first.
 | 1 | `..M...M...M.` |
 
 The bits are the group (8), the serial number (8), the pause in seconds (16, and not 0) and a
-CRC-16/EN-13757 of those. Three of the flag's marks and one of each bit's are enough, unless the first
-bit loses its first mark and what's left looks like a later flag. A command survives up to four
-missed crossings in a row. A mark in any other place spoils it.
+CRC-16/EN-13757 of those. Three of the flag's marks and one of each bit's are enough, unless the
+first bit loses its first mark and what's left looks like a later flag. A command survives up to
+four missed crossings in a row. A mark in any other place spoils it.
 
 ## What's proved
-- Whatever orders are heard, no pause has more cycles than the maximum, and the heater then gets its
-  minimum of powered cycles before the next.
-- Whatever the samples are, the clock counts a cycle at least every 30 ms plus one sample. So even a
-  faulty sensor can't stretch a pause to twice the maximum in real time.
-- An order changes nothing if it's for another group, comes in a pause or the heating time after it,
-  or is a copy of the last one obeyed. Any other starts a pause of its length, cut to the maximum.
-- However often one order is repeated, the heater is off for no longer in all than it asked, as long
-  as no different order for its group comes between.
-- An order is read only when the last 576 cycles spell its 48 bits, CRC included, with a mark in
-  every bit and none out of place.
+These hold for a `Listener` with any settings, from `new` through any samples given to `feed`. They
+are about a relay that follows its decisions, and are stated in proved.stet.
+- The size of the chunks makes no difference, to the decisions or to where they fall.
+- The heater goes off exactly when a good command for its group ends, if that isn't a copy of the
+  last one obeyed and the heater has had its minimum of powered cycles. It stays off for as many
+  cycles as were ordered, cut to the maximum, whatever is heard meanwhile.
+- It's never off for more cycles in all than good commands for its group asked. A copy adds nothing,
+  as long as no different order for its group comes between.
+- In real time, no pause lasts more than 1.86 times the maximum, even with a faulty sensor.
+- In real time, the heater is on for at least 72% of the minimum before each pause. Its samples then
+  add up to at least the energy that a fifth of the usual power would give in that 72%.
 - Every change of the heater is reported. No samples make `feed` panic, loop forever or allocate,
   unless your closure does.
 
+These say what a good command, a mark and a powered cycle are.
+- A good command is a flag, and then 576 cycles that spell 48 bits with the right CRC, with a mark
+  in every bit, none out of place and no later flag.
+- `marks_for` spells the code above, and its marks are read whatever came before them, even if those
+  of eight cycles in a row are lost. Three of the flag's marks and one of each bit's are also
+  enough, if the first bit keeps its first mark.
+- A cycle is *steady* if crossings were seen at both its ends, a period apart. It's a mark just when
+  it and its neighbors are steady, and it has 4% to 25% less energy than each, give or take
+  rounding.
+- A powered cycle is steady, lasts at least 12 ms and has a fifth of the usual power. In an unbroken
+  run of such cycles, all but the first 48 are sure to count.
+
+The proofs stop at the samples, and can't tell whether those show what the heater really gets. They
+also take the crossings as the clock finds them, and the CRC as the code works it out.
+
 ## What's only tested
-- Finding crossings and marks in the samples, and judging which cycles had power. This is tested
-  with drift, noise, harmonics, clipping, dropouts and a reversed sensor, and the clock against a
-  plain version.
-- That good commands are read, and that `feed` passes each cycle and order on to the parts above.
-- That the CRC catches any five flipped bits, and any flips within 16 bits. The tests cover every
-  such case. No check can catch all damage: about one in 65,536 wholly random words has a good CRC,
-  and the limits on a pause still hold if one does.
+- That the clock finds a real wave's crossings, so that its cycles are steady and its marks get
+  through. This is tested with drift, noise, harmonics, clipping, dropouts and a reversed sensor,
+  and against a plain version.
+- That noise on a dead line or a very low wave doesn't count as heating, apart from a few cycles at
+  first. This rests on odds, and is tested with Gaussian noise of any loudness at 1,000 to 2,500
+  samples a second. A hum that's as strong as a real wave would count.
+- That the CRC is CRC-16/EN-13757, with the fields in the order above, and catches any five flipped
+  bits, and any flips within 16 bits. The tests cover every such case of flips. No check can catch
+  all damage: about one in 65,536 wholly random words has a good CRC, and the limits on a pause
+  still hold if one does.
 - The size of the state.

@@ -1,6 +1,6 @@
 // Judges which cycles gave the heater enough power to count as heating.
 //
-// Loud noise on a dead line makes a steady, strong cycle up to a third of the time, so no single
+// Loud noise on a dead line makes a steady, strong cycle about a third of the time, so no single
 // cycle can be believed. The meter keeps a level of trust in the line, which a good cycle raises
 // and any other lowers twice as fast. A real wave keeps it up, and noise keeps it near 0.
 
@@ -8,7 +8,7 @@ must not panic
 
 import ./cycles { Cycle, Peak }
 
-// Hours of the worst white noise raise the trust about halfway to this.
+// Three simulated days of the worst white noise never raised the trust from 0 to more than 42.
 const enough_trust = 48
 
 // The rest lets the line lose six cycles in a row, as four missed crossings can, and be believed.

@@ -87,8 +87,7 @@ pub fn clock_never_stops(sample_rate: SampleRate, peak: Peak, chunks: [List<i16>
 }
 
 // Whatever came before, a line that has come back counts as heating from its 49th good cycle on.
-// One that has been good from the start loses nothing. So noise can't keep a heater from ever being
-// shed.
+// One that has been good from the start loses nothing.
 pub fn good_line_is_believed(peak: Peak, before: [Cycle?], good: [Cycle]) -> Bool {
   proved require every cycle in good { 10 * cycle.energy >= cycle.size * (peak * peak) }
   claim result
@@ -158,7 +157,7 @@ pub fn chunks_make_no_difference(listener: Listener, samples: [i16]) -> Bool {
   feed_all(edit whole, samples) == decisions and whole == single
 }
 
-// Whatever the samples are, the relay is never off for 1.86 times the maximum pause in real time.
+// Whatever the samples are, no pause lasts more than 1.86 times the maximum in real time.
 // That's 31 ms for each cycle, which is as slowly as a faulty sensor can make the clock run.
 pub fn every_pause_ends_in_time(settings: Settings, samples: [i16]) -> Bool {
   claim result
