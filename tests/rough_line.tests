@@ -242,6 +242,26 @@ test "a command with a bit changed on the line never turns the heater off" {
   }
 }
 
+// What's left is part of another command, 20 cycles later, whose last mark is the next flag's
+// first.
+test "a command that has only lost marks never turns off another group's heater" {
+  order = Order { group: 2, serial: 8, pause_seconds: 30 }
+  var marks = marks_for(order), generator = generator_for()
+  for at in [32, 36, 44, 48, 100, 114, 172, 186, 358, 362] { marks[at] = false }
+  for at in [402, 418, 422, 438, 448, 498, 550, 554, 572, 576] { marks[at] = false }
+  samples = generator.idle(lead_cycles)
+    + generator.play(marks)
+    + generator.idle(12)
+    + generator.send(order)
+    + generator.idle(5)
+
+  expect listen(samples, Settings { ..settings, group: 8 }).is_empty()
+
+  // Its own group obeys the copy.
+  [off] = listen(samples, Settings { ..settings, group: 2 }) else panic("there should be one pause")
+  expect off.at / period == lead_cycles + 2 * command_cycles + 12 + 1
+}
+
 // Each has a position in the command and a size, in samples.
 type Damage = dropout(u16, u8) | sag(u16, u8) | static(u16, u8) | cut(u16, u8) | stutter(u16, u8)
 
