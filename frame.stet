@@ -12,7 +12,7 @@
 
 must not panic
 
-part proofs/frame, proofs/sending
+part proofs/frame, proofs/losses, proofs/sending
 
 import ./order { Order, every_order_reads_back, from_word, to_word, word_bits }
 
