@@ -9,8 +9,8 @@
   a pause, so it heats for the minimum time first. After a blackout that restarts every listener,
   the village can't shed any heater for that long.
 - **Is a CRC sure enough for "a damaged command never turns the heater off"?** Damage that neatly
-  rewrites six or more bits can spell another good command, and no listener could tell. Lost marks
-  alone never can.
+  rewrites six or more bits can spell another good command, and no listener could tell. So can
+  the start of one command joined to the end of another. Lost marks alone never can.
 - **How low a wave still counts as heating?** README.md allows half the usual height, so any cycle
   with a fifth of the usual power (45% of the height) counts in full. A long brownout just above
   that heats poorly, so choose the minimum with that margin.

@@ -54,9 +54,10 @@ flag, and then 48 bits, highest first.
 | 1 | `..M...M...M.` |
 
 The bits are the group (8), the serial number (8), the pause in seconds (16, and not 0) and a
-CRC-16/EN-13757 of those. Three of the flag's marks and one of each bit's are enough, unless the
-first bit loses its first mark and what's left looks like a later flag. A command survives up to
-four missed crossings in a row. A mark in any other place spoils it.
+CRC-16/EN-13757 of those. Three of the flag's marks and one of each bit's are enough, with two
+exceptions. If the flag loses its last mark, the last bit needs two. And if the first bit loses its
+first mark, what's left may look like a later flag, and the command is dropped. A command survives
+up to four missed crossings in a row. A mark in any other place spoils it.
 
 ## What's proved
 These hold for a `Listener` with any settings, from `new` through any samples given to `feed`. They
@@ -75,10 +76,13 @@ are about a relay that follows its decisions, and are stated in proved.stet.
 
 These say what a good command, a mark and a powered cycle are.
 - A good command is a flag, and then 576 cycles that spell 48 bits with the right CRC, with a mark
-  in every bit, none out of place and no later flag.
+  in every bit, none out of place and no later flag. It has the flag's last mark, or two of the last
+  bit's.
 - `marks_for` spells the code above, and its marks are read whatever came before them, even if those
   of eight cycles in a row are lost. Three of the flag's marks and one of each bit's are also
-  enough, if the first bit keeps its first mark.
+  enough, if they include the flag's last and the first bit's first.
+- Lost marks alone never make another good command. If a line carries only whole commands, with any
+  gaps between them, an order is read only at the end of its own command.
 - A cycle is *steady* if crossings were seen at both its ends, a period apart. It's a mark just when
   it and its neighbors are steady, and it has 4% to 25% less energy than each, give or take
   rounding.

@@ -9,6 +9,10 @@
 // any three of the flag's have an odd gap, so bits never look like a flag. The end of a flag and
 // the first bit or two can, if that bit has lost its first mark and others are lost too. The
 // command is then dropped.
+//
+// Bits can be read after such a false flag only if it's 20 cycles late, and then it lacks its last
+// mark. The last bit would lie past the command's end, where it could take one mark from the next
+// flag, but never two. So a flag that lacks its last mark needs two of the last bit's.
 
 must not panic
 
@@ -22,6 +26,7 @@ pub const command_cycles = flag_cycles + word_bits * bit_cycles
 
 // The first cycle is the highest bit.
 const flag_marks: u32 = 0b1000_0000_0100_0000_0000_1000_0000_0100
+const last_flag_mark: u32 = 0b100
 const zero_marks: u32 = 0b1000_1000_1000
 const one_marks: u32 = 0b0010_0010_0010
 
@@ -48,10 +53,13 @@ pub fn marks_for(order: Order) -> [Bool; command_cycles] {
 type CyclesLeft = u16 where it <= word_bits * bit_cycles
 
 // `recent` has the last 32 cycles' marks, and `word` the bits read since the flag, each with the
-// newest lowest. `cycles_left` is 0 between commands.
-pub type Reader { word: u64, recent: u32, cycles_left: CyclesLeft }
+// newest lowest. `cycles_left` is 0 between commands. The flag `may_be_late` if it lacked its last
+// mark.
+pub type Reader { word: u64, recent: u32, cycles_left: CyclesLeft, may_be_late: Bool }
 
-pub fn Reader.new() -> Reader { Reader { word: 0, recent: 0, cycles_left: 0 } }
+pub fn Reader.new() -> Reader {
+  Reader { word: 0, recent: 0, cycles_left: 0, may_be_late: false }
+}
 
 // Takes the next cycle, and returns an order if that cycle completes a good command.
 pub fn Reader.push(edit self, is_marked: Bool) -> Order? {
@@ -61,6 +69,7 @@ pub fn Reader.push(edit self, is_marked: Bool) -> Order? {
   if is_flag(@recent) {
     @word = 0
     @cycles_left = word_bits * bit_cycles
+    @may_be_late = @recent & last_flag_mark == 0
     return none
   }
 
@@ -73,14 +82,18 @@ pub fn Reader.push(edit self, is_marked: Bool) -> Order? {
   }
 
   @word = (@word <<% 1) | bit
-  if @cycles_left == 0 { from_word(@word) } else { none }
+  if @cycles_left > 0 { return none }
+  if @may_be_late and last_bit_marks(@recent).count_ones() < 2 { return none }
+  from_word(@word)
 }
 
 fn is_flag(recent: u32) -> Bool { recent & ~flag_marks == 0 and recent.count_ones() >= 3 }
 
 // Returns the bit that the last 12 cycles spell, or none if they're blank or have a stray mark.
 fn last_bit(recent: u32) -> u64? {
-  marks = recent & ((1 << bit_cycles) - 1)
+  marks = last_bit_marks(recent)
   if marks == 0 { return none }
   if marks & ~zero_marks == 0 { 0 } else if marks & ~one_marks == 0 { 1 } else { none }
 }
+
+fn last_bit_marks(recent: u32) -> u32 { recent & ((1 << bit_cycles) - 1) }

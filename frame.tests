@@ -70,6 +70,16 @@ test "scattered losses that leave what looks like a later flag drop the command"
   expect read_all(marks).is_empty()
 }
 
+test "a command may lose its flag's last mark or two of its last bit's, but not both" {
+  (lost_from_flag, lost_from_bit) = (each(0, 9, 20, 29), each(1, 2))
+  var marks = marks_for(sample)
+  marks[lost_from_flag] = false
+
+  // A bit has one mark in each four cycles.
+  marks[command_cycles - 4 * lost_from_bit..].fill(false)
+  expect read_all(marks) == if lost_from_flag == 29 and lost_from_bit == 2 { [] } else { [sample] }
+}
+
 test "a stray mark anywhere spoils the command" {
   for at in 0..command_cycles {
     var marks = marks_for(sample)

@@ -1,10 +1,24 @@
 part of frame
 
 // The order whose command ends just before `end`, if any. Its flag ended 576 cycles ago, there's
-// been no other since, and the cycles after it spell a word with a good CRC.
+// been no other since, it's anchored, and the cycles after the flag spell a word with a good CRC.
 pub spec fn order_ending(marks: [Bool], end: Int) -> Order? {
-  if since_flag(marks, end) != 576 { return none }
+  if since_flag(marks, end) != 576 or not is_anchored(marks, end) { return none }
   from_word(try spelled_word(marks, end, 48))
+}
+
+// The command that ends just before `end` has its flag's last mark, or two of its last bit's.
+spec fn is_anchored(marks: [Bool], end: Int) -> Bool {
+  is_mark(marks, end - 608 + 29) or has_two_marks(marks, end)
+}
+
+// At least two of the 12 cycles before `end` are marked.
+spec fn has_two_marks(marks: [Bool], end: Int) -> Bool {
+  any at in 0..12 {
+    any other in 0..12 {
+      at != other and is_mark(marks, end - 12 + at) and is_mark(marks, end - 12 + other)
+    }
+  }
 }
 
 // Three or four of the flag's marks are in the 32 cycles before `end`, and no other mark is.
@@ -44,7 +58,9 @@ pub spec fn Reader.has_read(self, marks: [Bool], end: Int) -> Bool {
     and if since_flag(marks, end) is some(cycles)
         and cycles < 576
         and spelled_word(marks, end - cycles % 12, cycles / 12) is some(word) {
-          @cycles_left == 576 - cycles and @word == word
+          @cycles_left == 576 - cycles
+            and @word == word
+            and @may_be_late == not is_mark(marks, end - cycles - 3)
         } else {
           @cycles_left == 0
         }
@@ -108,10 +124,12 @@ spec fn remembers(recent: u32, marks: [Bool], end: Int) -> Bool {
 proof fn flag_is_spelled(recent: u32, marks: [Bool], end: Int) {
   require remembers(recent, marks, end)
   claim is_flag(recent) == spells_flag(marks, end)
+  claim (recent & last_flag_mark != 0) == is_mark(marks, end - 3)
 }
 
 proof fn last_bit_is_spelled(recent: u32, marks: [Bool], end: Int) {
   require end <= marks.size, remembers(recent, marks, end)
+  claim (last_bit_marks(recent).count_ones() >= 2) == has_two_marks(marks, end)
   claim if end >= 12 {
     last_bit(recent)
       == if spells_bit(marks, end, false) {

@@ -24,12 +24,14 @@ pub fn sent_order_is_read(before: [Bool], order: Order, gap_start: u16, gap_size
 
 // A command is read from three of its flag's marks and one of each bit's, if that includes the
 // first bit's first mark. Without that one, it needs the flag's third and the second bit's first.
+// Without the flag's last, it needs two of the last bit's.
 pub proof fn enough_marks_are_read(marks: [Bool], start: Int, order: Order) {
   require 0 <= start, start + 608 <= marks.size
   require spells_flag(marks, start + 32), spells_word(marks, start + 608, to_word(order), 48)
   require marks[start + 32]
     or marks[start + 34]
     or marks[start + 20] and (marks[start + 44] or marks[start + 46])
+  require is_anchored(marks, start + 608)
   claim order_ending(marks, start + 608) == order
 
   prove every at in 32..608 {
