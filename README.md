@@ -11,6 +11,8 @@ Add it with `stet add PATH/TO/THIS/FOLDER village/powerline`.
 import village/powerline { Listener, Order, Settings }
 import village/powerline/generator { Generator }
 
+fn set_relay(is_on: Bool) { Console.print(if is_on { "on" } else { "off" }) }
+
 fn main() {
   var listener = Listener(Settings {
     group: 3,
@@ -20,18 +22,21 @@ fn main() {
     peak: 20_000,
   })
 
+  // `feed` reports only changes, so the relay has to be set once at the start.
+  set_relay(listener.is_heater_on())
+
   // A simulated line stands in for your converter.
   var line = Generator(sample_rate: 2000, peak: 20_000)
   samples = line.send(Order { group: 3, serial: 1, pause_seconds: 5 }) + line.idle(400)
 
-  for chunk in samples.chunks(256) {
-    listener.feed(chunk, decision => Console.print(if decision.is_on { "on" } else { "off" }))
-  }
+  for chunk in samples.chunks(256) { listener.feed(chunk, decision => set_relay(decision.is_on)) }
 }
 ```
-This prints `off`, and then `on`. For a whole village, run `stet run demo/main.stet`.
+This prints `on`, `off` and `on`. For a whole village, run `stet run demo/main.stet`.
 
-- The heater starts on, and owes its minimum heating time. `is_heater_on()` gives its state, and a
+- **Turn the relay on when you make a listener.** The heater starts on, and no decision says so. A
+  relay that starts off, or was left off by a restart, would otherwise stay off.
+- A new listener owes its minimum heating time. `is_heater_on()` gives the heater's state, and a
   decision's `at` is the sample in the chunk at which it changed.
 - **A second is 60 cycles,** as on a plug-in clock, so times stretch by a fifth at 50 Hz.
 - Heating counts only while there's a steady wave with a fifth of the usual power or more.
@@ -61,7 +66,7 @@ up to four missed crossings in a row. A mark in any other place spoils it.
 
 ## What's proved
 These hold for a `Listener` with any settings, from `new` through any samples given to `feed`. They
-are about a relay that follows its decisions, and are stated in proved.stet.
+are about a relay that starts on and then follows its decisions, and are stated in proved.stet.
 - The size of the chunks makes no difference, to the decisions or to where they fall.
 - The heater goes off exactly when a good command for its group ends, if that isn't a copy of the
   last one obeyed and the heater has had its minimum of powered cycles. It stays off for as many

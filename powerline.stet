@@ -1,5 +1,5 @@
-// Switches one heater by commands that are marked on a generator's wave. Make a Listener, feed it
-// the voltage samples as they come, and set the relay as it decides.
+// Switches one heater by commands that are marked on a generator's wave. Make a Listener and turn
+// the relay on. Then feed it the voltage samples as they come, and set the relay as it decides.
 
 pub module
 
@@ -44,7 +44,7 @@ pub type Listener {
   internal readonly meter: PowerMeter,
 }
 
-// The heater starts on.
+// The heater starts on. `feed` reports only changes, so the caller has to turn the relay on now.
 pub fn Listener.new(settings: Settings) -> Listener {
   claim result.is_heater_on()
   claim never panics
