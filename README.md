@@ -88,14 +88,16 @@ These say what a good command, a mark and a powered cycle are.
   enough, if they include the flag's last and the first bit's first.
 - Lost marks alone never make another good command. If a line carries only whole commands, with any
   gaps between them, an order is read only at the end of its own command.
-- A cycle is *steady* if crossings were seen at both its ends, a period apart. It's a mark just when
-  it and its neighbors are steady, and it has 4% to 25% less energy than each, give or take
-  rounding.
+- A *steady* cycle had crossings at both its ends, which the clock judged to be a period apart. A
+  cycle is a mark just when it and its neighbors are steady, and it has 4% to 25% less energy than
+  each, give or take rounding.
 - A powered cycle is steady, lasts at least 12 ms and has a fifth of the usual power. In an unbroken
   run of such cycles, all but the first 48 are sure to count.
 
 The proofs stop at the samples, and can't tell whether those show what the heater really gets. They
-also take the crossings as the clock finds them, and the CRC as the code works it out.
+also take the crossings and the period as the clock finds them, and the CRC as the code works it
+out. So they set no least length on a pause in real time, and a clock that never found a crossing
+would meet them, by never turning the heater off.
 
 ## What's only tested
 - That the clock finds a real wave's crossings, so that its cycles are steady and its marks get
@@ -103,7 +105,7 @@ also take the crossings as the clock finds them, and the CRC as the code works i
   and against a plain version.
 - That noise on a dead line or a very low wave doesn't count as heating, apart from a few cycles at
   first. This rests on odds, and is tested with Gaussian noise of any loudness at 1,000 to 2,500
-  samples a second. A hum that's as strong as a real wave would count.
+  samples a second. A steady hum with a fifth of the usual power would count.
 - That the CRC is CRC-16/EN-13757, with the fields in the order above, and catches any five flipped
   bits, and any flips within 16 bits. The tests cover every such case of flips. No check can catch
   all damage: about one in 65,536 wholly random words has a good CRC, and the limits on a pause

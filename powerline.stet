@@ -124,4 +124,8 @@ pub const command_cycles = frame.command_cycles
 
 // For a sender: whether to mark each cycle of the order's command. To mark a cycle, lower the first
 // half of it by 8%.
-pub fn marks_for(order: Order) -> [Bool; command_cycles] { frame.marks_for(order) }
+pub fn marks_for(order: Order) -> [Bool; command_cycles] {
+  claim every at in 0..608 { result[at] == frame.is_sent(orders.to_word(order), at) }
+
+  frame.marks_for(order)
+}
