@@ -43,6 +43,8 @@ This prints `on`, `off` and `on`. For a whole village, run `stet run demo/main.s
 - **Keep feeding it when the line is dead.** The samples are its only clock.
 - Samples are `i16`s centered on 0, at 1,000 to 1,000,000 a second, and `peak` is the wave's usual
   height. The wave may drift from 50 to 70 Hz, and from half to one and a half times `peak`.
+- Clipping hides the marks, so that whole range needs a `peak` of at most 21,844. Noise hides them
+  too, so at 1,000 to 2,000 samples a second, keep it within 2% of the wave's height.
 - A sender calls `marks_for(order)`. It should send each order a few times, and change `serial` for
   each new one. Anyone who can mark the wave can give orders.
 

@@ -113,6 +113,13 @@ test "the lowest peak is enough" {
   expect paused_for_2s(listen(samples, Settings { ..settings, peak: 64 }))
 }
 
+test "one and a half times the usual height has to fit in a sample" {
+  (peak, is_heard) = each((21_844, true), (26_000, false))
+  samples = broadcast(generator_for(peak: peak * 3 / 2))
+  decisions = listen(samples, Settings { ..settings, peak: i16(peak) })
+  expect if is_heard { paused_for_2s(decisions) } else { decisions.is_empty() }
+}
+
 test "the sensor may be wired backward, be off center, or clip" {
   (gain, offset) = each((-1, 0), (1, 2000), (1, -2000), (-1, 2000))
   limit = each(32_767, 19_000)
