@@ -3,8 +3,13 @@
 ## Open questions
 - **Is the maximum pause in the generator's time, or the wall clock's?** SPEC.md makes cycles the
   clock, so a second here is 60 cycles, and a pause of 10 minutes lasts 12 at 50 Hz. A faulty
-  sensor could make that nearly 19, or cut 10 minutes of heating to just over 7. Choose the limits
-  with those margins.
+  sensor, or a generator that slows to 34 Hz, could make that 17 to 19. A fast wave could cut 10
+  minutes of heating to just over 7. Choose the limits with those margins. The limits could count
+  samples instead, but on a slow generator a heater would then come back before its turn was over.
+- **May an old order's copy start a second pause?** Only the last order obeyed is remembered, so A,
+  B and then a copy of A give three pauses, each after the minimum heating time. A copy is also
+  obeyed again after a restart. To refuse the first, serial numbers would have to count up, and a
+  sender that lost its count would be ignored for a while. The second needs storage.
 - **Should a listener obey orders as soon as it starts?** It can't know whether it was restarted in
   a pause, so it heats for the minimum time first. After a blackout that restarts every listener,
   the village can't shed any heater for that long.
@@ -14,6 +19,9 @@
 - **How low a wave still counts as heating?** README.md allows half the usual height, so any cycle
   with a fifth of the usual power (45% of the height) counts in full. A long brownout just above
   that heats poorly, so choose the minimum with that margin.
+- **How noisy can the line be?** At 48,000 samples a second, noise of a fifth of the peak can make
+  the clock count falling crossings too, once it has missed one. While that lasts, no command is
+  read, and a pause can end in half its time. Filter such a line before it's sampled.
 
 ## Rules that must always hold
 1. A damaged command never turns my heater off.

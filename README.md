@@ -46,7 +46,8 @@ This prints `on`, `off` and `on`. For a whole village, run `stet run demo/main.s
 - Clipping hides the marks, so that whole range needs a `peak` of at most 21,844. Noise hides them
   too, so at 1,000 to 2,000 samples a second, keep it within 2% of the wave's height.
 - A sender calls `marks_for(order)`. It should send each order a few times, and change `serial` for
-  each new one. Anyone who can mark the wave can give orders.
+  each new one. It should finish one order's copies before it sends that group another, or a late
+  copy is obeyed again. Anyone who can mark the wave can give orders.
 
 bench/main.stet decodes a day of samples at 2,000 a second in about 0.2 s on a server's core.
 

@@ -87,6 +87,13 @@ test "copies add nothing, whether they come in the pause or after it" {
   expect pauses(listen(broadcast(noisy_generator(), [order; 4], 16))) == [900]
 }
 
+// NOTES.md asks the owner whether this should be so.
+test "an old order's copy is obeyed again after a newer order, as a pause of its own" {
+  newer = Order { ..pause_5s, serial: 2, pause_seconds: 3 }
+  samples = broadcast(noisy_generator(), [pause_5s, newer, pause_5s], 6)
+  expect pauses(listen(samples)) == [300, 180, 300]
+}
+
 test "a stream of new orders still leaves the minimum heating time" {
   stream = List.filled_by(6, n => Order { ..pause_5s, serial: u8(n) })
   decisions = listen(broadcast(noisy_generator(), stream, 6), Settings {
