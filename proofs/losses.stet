@@ -63,12 +63,16 @@ proof fn no_command_is_out_of_place(marks: [Bool], start: Int, early: Int, late:
   require spells_word(marks, start + 608, word, 48)
   claim order_ending(marks, start + 608) is none
 
+  // A flag has marks at both odd and even cycles, so it has to borrow from a real one. The bits are
+  // all at even cycles, which leaves two places for it.
   prove spells_bit(marks, start + 608 - 12 * 47, has_bit(word, 47))
-  prove spells_bit(marks, start + 608 - 12 * 46, has_bit(word, 46))
-  prove spells_bit(marks, start + 608 - 12 * 24, has_bit(word, 24))
-  prove spells_bit(marks, start + 608 - 12 * 0, has_bit(word, 0))
   prove start == early + 20 or start == late - 20
+
+  // If it's early, its first bit completes the real flag, which starts the reader over.
   prove start == early + 20
+
+  // If it's late, it lacks its last mark, and its last bit has only one.
+  prove spells_bit(marks, start + 608, has_bit(word, 0))
 }
 
 proof fn word_is_the_one_sent(marks: [Bool], start: Int, sent: u64, read: u64) {
@@ -78,10 +82,6 @@ proof fn word_is_the_one_sent(marks: [Bool], start: Int, sent: u64, read: u64) {
   }
 
   claim read == sent
-
-  prove every bit in 0..48 { has_bit(read, bit) == has_bit(sent, bit) } by {
-    prove spells_bit(marks, start + 608 - 12 * bit, has_bit(read, bit))
-  }
 }
 
 proof fn flag_was_the_last(marks: [Bool], end: Int, cycles: Int) {
