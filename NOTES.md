@@ -1,48 +1,45 @@
 # Notes
 
 ## Open questions
-- **Is the maximum pause in the generator's time, or the wall clock's?** SPEC.md makes cycles the
-  clock, so a second here is 60 cycles, and a pause of 10 minutes lasts 12 at 50 Hz. A faulty
-  sensor, or a generator that slows to 34 Hz, could make that 17 to 19. A fast wave could cut 10
-  minutes of heating to just over 7. Choose the limits with those margins. The limits could count
-  samples instead, but on a slow generator a heater would then come back before its turn was over.
-- **May an old order's copy start a second pause?** Only the last order obeyed is remembered, so A,
-  B and then a copy of A give three pauses, each after the minimum heating time. A copy is also
-  obeyed again after a restart. To refuse the first, serial numbers would have to count up, and a
-  sender that lost its count would be ignored for a while. The second needs storage.
-- **Should a listener obey orders as soon as it starts?** It can't know whether it was restarted in
-  a pause, so it heats for the minimum time first. After a blackout that restarts every listener,
-  the village can't shed any heater for that long.
-- **Is a CRC sure enough for "a damaged command never turns the heater off"?** Damage that neatly
-  rewrites six or more bits can spell another good command, and no listener could tell. So can
-  the start of one command joined to the end of another. Lost marks alone never can.
-- **How low a wave still counts as heating?** README.md allows half the usual height, so any cycle
-  with a fifth of the usual power (45% of the height) counts in full. A long brownout just above
-  that heats poorly, so choose the minimum with that margin.
-- **How noisy can the line be?** At 48,000 samples a second, noise of a fifth of the peak can make
-  the clock count falling crossings too, once it has missed one. While that lasts, no command is
-  read, and a pause can end in half its time. Filter such a line before it's sampled.
+None. The owner settled the earlier ones as built, and README.md gives each under Limits.
 
 ## Rules that must always hold
 1. A damaged command never turns my heater off.
 2. A command for another group never turns my heater off.
-3. Every pause ends by itself within my maximum, even if the wave disappears.
+3. Every pause ends by itself within my maximum, whatever mix of rotas, orders, copies and damage
+   arrives, and even if the wave disappears.
 4. After a pause, my heater gets its minimum heating time, whatever is ordered. A dead line,
    noise and a very low wave aren't heating.
-5. A repeated copy of a command never extends the pause.
+5. No command extends a pause, whether it's a copy or a new one.
 6. A good command for my group is obeyed once the heater has had its time, even if the frequency
    drifts or a crossing is missed.
 7. The decoder uses integers and under 100 bytes, and no samples can crash it.
+8. A rota never has my heater off outside my group's turns in it, or after its last round.
+9. Orders' marks never change, and a listener from before rotas never reads a rota as an order.
 
 ## Other rules
 - An order that's refused isn't saved for later, but a later copy of it can still be obeyed.
-- Only the last order that was obeyed is remembered, and only until a restart. A copy is an order
-  with the same group, serial number and length.
+- A copy of an order has the same group, serial number and length.
 - A cycle counts as heating only if crossings were seen at both its ends, a period apart, and it
   had a fifth of the usual power. So an outage, a very low wave or a missed crossing lengthens the
   minimum heating time, and never the pause.
 - Noise can pass for a cycle, so no cycle counts on a line where over a third keep failing that
   test. After an outage of half a second or more, the first 48 good cycles don't count. A few
   cycles of noise may count just after the line dies, or the listener starts.
-- A pause starts one cycle after its command ends, since a mark is judged by the cycle after it.
+- A command takes effect one cycle after it ends, since a mark is judged by the cycle after it.
 - No command ends a pause early.
+- A rota's first turn pauses its first group and those after it, as many as are off at once. Each
+  later turn moves that along by one, and wraps. A round has as many turns as there are groups.
+- In any cycle of its turn when a heater is on and has had its minimum, it goes off until its
+  consecutive turns end, or for its maximum if that's sooner. Turns never shift, and they run on
+  through a dead line.
+- A listener takes up a rota that includes its group, even while paused or owed heating. It ignores
+  any other, and doesn't remember its serial number.
+- A rota with the serial number of the last one taken up changes nothing, whatever else it says, and
+  even after that one has ended. A restart forgets the rota. Orders' serial numbers are separate.
+- Any other rota replaces the old one from the cycle when it takes effect, so a turn of the old one
+  doesn't start in that cycle. One of 0 rounds cancels it. A pause under way keeps its end.
+- An order that takes effect in the cycle when a rota's pause starts is refused.
+- A sender is refused a rota unless it has a serial number of 0 to 255, 2 to 16 groups within 0 to
+  255, some but not all of them off, turns of 1 to 3,600 s, 0 to 255 rounds, a length of at most
+  86,400 s, and an age that's less than its length, or 0. It takes at most 25 s to send.

@@ -36,8 +36,8 @@ This prints `on`, `off` and `on`. For a whole village, run `stet run demo/main.s
 
 - **Turn the relay on when you make a listener.** The heater starts on, and no decision says so. A
   relay that starts off, or was left off by a restart, would otherwise stay off.
-- A new listener owes its minimum heating time. `is_heater_on()` gives the heater's state, and a
-  decision's `at` is the sample in the chunk at which it changed.
+- `is_heater_on()` gives the heater's state, and a decision's `at` is the sample in the chunk at
+  which it changed.
 - **A second is 60 cycles,** as on a plug-in clock, so times stretch by a fifth at 50 Hz.
 - Heating counts only while there's a steady wave with a fifth of the usual power or more.
 - **Keep feeding it when the line is dead.** The samples are its only clock.
@@ -50,6 +50,23 @@ This prints `on`, `off` and `on`. For a whole village, run `stet run demo/main.s
   copy is obeyed again. Anyone who can mark the wave can give orders.
 
 bench/main.stet decodes a day of samples at 2,000 a second in about 0.2 s on a server's core.
+
+## Limits
+- **Times count cycles.** A pause of 10 minutes lasts 12 at 50 Hz, and a faulty sensor or a
+  generator that slows to 34 Hz could make that 17 to 19. A fast wave could cut 10 minutes of
+  heating to just over 7. Choose the maximum and the minimum with those margins.
+- **Only the last order obeyed is remembered,** and only until a restart. So A, B and then a late
+  copy of A give three pauses, each after the minimum heating time.
+- **A new listener heats first,** since it may have been restarted in a pause. After a blackout that
+  restarts them all, the village can't shed any heater for the minimum heating time.
+- **A checksum can't catch all damage.** Damage that neatly rewrites six or more bits can spell
+  another good command. So can the start of one command joined to the end of another. Lost marks
+  alone never can.
+- **A fifth of the usual power counts as heating** in full, which is a wave of 45% of the usual
+  height. A long brownout just above that heats poorly, so choose the minimum with that margin.
+- **A very noisy line needs filtering** before it's sampled. At 48,000 samples a second, noise of a
+  fifth of the peak can make the clock count falling crossings too, once it has missed one. While
+  that lasts, no command is read, and a pause can end in half its time.
 
 ## The code
 A mark lowers the first half of a cycle by 8%. A command takes 608 cycles, or about 10 seconds: a

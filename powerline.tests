@@ -87,7 +87,7 @@ test "copies add nothing, whether they come in the pause or after it" {
   expect pauses(listen(broadcast(noisy_generator(), [order; 4], 16))) == [900]
 }
 
-// NOTES.md asks the owner whether this should be so.
+// README.md gives this as a limit.
 test "an old order's copy is obeyed again after a newer order, as a pause of its own" {
   newer = Order { ..pause_5s, serial: 2, pause_seconds: 3 }
   samples = broadcast(noisy_generator(), [pause_5s, newer, pause_5s], 6)
