@@ -9,7 +9,7 @@ must not panic
 
 pub const word_bits = 48
 
-// The polynomial tells apart any two words of this size that differ in up to five bits.
+// The polynomial tells apart any two orders, or any two rotas, that differ in up to five bits.
 const polynomial: u16 = 0x3d65
 
 // A time on the generator's clock, where a second is 60 cycles however long they take.
@@ -37,15 +37,17 @@ pub fn from_word(word: u64) -> Order? {
   if to_word(order) == word { order } else { none }
 }
 
-// This runs once for each command, so it goes a bit at a time and needs no table.
-fn checksum(body: u32) -> u16 {
-  var crc: u16 = 0
+fn checksum(body: u32) -> u16 { ~update_crc(0, body) }
+
+// Adds four bytes to a CRC. This runs seldom, so it goes a bit at a time and needs no table.
+pub fn update_crc(so_far: u16, bytes: u32) -> u16 {
+  var crc = so_far
   for bit in 0..32 {
-    carry = (crc >> 15) ^ u16.wrap((body >> (31 - bit)) & 1)
+    carry = (crc >> 15) ^ u16.wrap((bytes >> (31 - bit)) & 1)
     crc = (crc <<% 1) ^ (carry *% polynomial)
   }
 
-  ~crc
+  crc
 }
 
 pub proof fn every_order_reads_back(order: Order) { claim from_word(to_word(order)) == order }

@@ -1,8 +1,4 @@
-import crc
-
-const en_13757 = crc.HighCrc.of(0x3d65, 16)
-
-fn reference_checksum(bytes: [u8]) -> u16 { ~u16(en_13757.update_raw(0, bytes)) }
+import ./helpers { can_cancel, reference_checksum }
 
 // This is the check value that's published for CRC-16/EN-13757.
 expect reference_checksum("123456789") == 0xc2b7
@@ -24,16 +20,6 @@ test "a line that's stuck at either value isn't an order" {
 }
 
 const flip_effects = List.filled_by(word_bits, bit => syndrome(u64(1) << bit))
-
-// Whether from 1 to `limit` of the effects together cancel `so_far`.
-fn can_cancel(so_far: u16, effects: [u16], limit: Int) -> Bool {
-  if limit == 0 { return false }
-  for at, effect in effects {
-    if effect == so_far or can_cancel(so_far ^ effect, effects[at + 1..], limit - 1) { return true }
-  }
-
-  false
-}
 
 test "it takes six flipped bits to turn one order into another" {
   expect not can_cancel(0, flip_effects, 5)
