@@ -1,4 +1,4 @@
-// Which cycles carry a mark. A command is a flag, and then an order's 48 bits:
+// Which cycles carry a mark. An order's command is a flag, and then its 48 bits:
 //
 //   flag   M........M..........M........M..
 //   0      M...M...M...
@@ -13,22 +13,42 @@
 // Bits can be read after such a false flag only if it's 20 cycles late, and then it lacks its last
 // mark. The last bit would lie past the command's end, where it could take one mark from the next
 // flag, but never two. So a flag that lacks its last mark needs two of the last bit's.
+//
+// A rota's command is four plain cycles, the same flag, a preamble and then its 80 bits. The
+// preamble has seven slots, each as long as a bit. They're blank, but for the middle one:
+//
+//   key    .M...M...M..
+//
+// A blank first bit makes a listener from before rotas drop the command. Lost marks can blank an
+// order's bits too, but can't make the key, whose marks are an odd number of cycles from the bits'.
+// The blanks also keep the key too far from other marks to make a flag with them.
 
 must not panic
 
 part proofs/frame, proofs/losses, proofs/sending
 
 import ./order { Order, every_order_reads_back, from_word, to_word, word_bits }
+import ./rota { ValidRota, body_bits, checksum, checksum_bits, to_body }
 
 const flag_cycles = 32
 const bit_cycles = 12
 pub const command_cycles = flag_cycles + word_bits * bit_cycles
+
+const preamble_slots = 7
+const key_slot = 3
+const rota_slots = preamble_slots + body_bits + checksum_bits
+
+// The plain cycles make a rota's command last just 18 seconds. An age is in whole seconds, so its
+// copies can then be sent back to back.
+const lead_cycles = 4
+pub const rota_cycles = lead_cycles + flag_cycles + rota_slots * bit_cycles
 
 // The first cycle is the highest bit.
 const flag_marks: u32 = 0b1000_0000_0100_0000_0000_1000_0000_0100
 const last_flag_mark: u32 = 0b100
 const zero_marks: u32 = 0b1000_1000_1000
 const one_marks: u32 = 0b0010_0010_0010
+const key_marks: u32 = 0b0100_0100_0100
 
 // Returns whether each cycle of the order's command is marked.
 pub fn marks_for(order: Order) -> [Bool; command_cycles] {
@@ -48,6 +68,43 @@ pub fn marks_for(order: Order) -> [Bool; command_cycles] {
   }
 
   marks
+}
+
+// Returns whether each cycle of the rota's command is marked.
+pub fn marks_for_rota(rota: ValidRota) -> [Bool; rota_cycles] {
+  body = to_body(rota)
+  var marks = [false; rota_cycles]
+  for at in 0..flag_cycles {
+    marks[lead_cycles + at] = (flag_marks >> (flag_cycles - 1 - at)) & 1 == 1
+  }
+
+  for slot in 0..rota_slots {
+    pattern = slot_marks(body, slot)
+    start = lead_cycles + flag_cycles + slot * bit_cycles
+    for at in 0..bit_cycles {
+      marks[start + at] = (pattern >> (bit_cycles - 1 - at)) & 1 == 1
+    }
+  }
+
+  marks
+}
+
+type Slot = Int where 0 <= it < rota_slots
+
+// The marks in one slot after a rota's flag.
+fn slot_marks(body: u64, slot: Slot) -> u32 {
+  if slot < preamble_slots {
+    return if slot == key_slot { key_marks } else { 0 }
+  }
+
+  later = rota_slots - 1 - slot
+  bits = if later < checksum_bits {
+    u64(checksum(body)) >> later
+  } else {
+    body >> (later - checksum_bits)
+  }
+
+  if bits & 1 == 1 { one_marks } else { zero_marks }
 }
 
 type CyclesLeft = u16 where it <= word_bits * bit_cycles

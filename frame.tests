@@ -1,3 +1,5 @@
+import ./helpers { three_groups }
+
 const sample = Order { group: 3, serial: 0xa5, pause_seconds: 600 }
 
 fn read_all(marks: [Bool]) -> List<Order> {
@@ -10,10 +12,13 @@ fn read_all(marks: [Bool]) -> List<Order> {
   orders
 }
 
+fn drawn(marks: [Bool]) -> Text {
+  marks.map(is_marked => if is_marked { "M" } else { "." }).join("")
+}
+
 test "a command begins with the flag and its group" {
   marks = marks_for(Order { ..sample, group: 0b0100_0000 })
-  drawn = marks[..56].map(is_marked => if is_marked { "M" } else { "." }).join("")
-  expect drawn == "M........M..........M........M..M...M...M.....M...M...M."
+  expect drawn(marks[..56]) == "M........M..........M........M..M...M...M.....M...M...M."
   expect marks.size == 608
 }
 
@@ -105,4 +110,13 @@ test "a miscounted cycle never gives another order" (order: Order) {
       expect read_all(sent[..at + slip] + sent[at..]).all(found => found == order)
     }
   }
+}
+
+test "a rota's command is the flag, the preamble, the body and its checksum" {
+  blanks = ".".repeat(36)
+  bits = "0000000100000001001000010000000101000000001000000000000000000000"
+    + checksum(0x0101_2101_4020_0000).to_radix(2, 16)
+  expect drawn(marks_for_rota(three_groups))
+    == "....M........M..........M........M..{blanks}.M...M...M..{blanks}"
+      + bits.replace("0", "M...M...M...").replace("1", "..M...M...M.")
 }

@@ -14,8 +14,10 @@ import ./heater { Heater, Policy }
 import ./marks { MarkFinder }
 import ./order as orders
 import ./power { PowerMeter }
+import ./rota as rotas
 
 pub type Order = orders.Order
+pub type Rota = rotas.Rota
 pub type Seconds = orders.Seconds
 pub type SampleRate = cycles.SampleRate
 pub type Peak = cycles.Peak
@@ -128,4 +130,14 @@ pub fn marks_for(order: Order) -> [Bool; command_cycles] {
   claim every at in 0..608 { result[at] == frame.is_sent(orders.to_word(order), at) }
 
   frame.marks_for(order)
+}
+
+pub const rota_cycles = frame.rota_cycles
+
+// The same for a rota's command, which lasts 18 seconds. Returns none if the rota is outside the
+// limits that its fields give.
+pub fn marks_for_rota(rota: Rota) -> [Bool; rota_cycles]? {
+  claim never panics
+
+  frame.marks_for_rota(try rotas.ValidRota.of(rota))
 }
