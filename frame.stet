@@ -28,7 +28,7 @@ must not panic
 part proofs/frame, proofs/losses, proofs/sending
 
 import ./order { Order, every_order_reads_back, from_word, to_word, word_bits }
-import ./rota { ValidRota, body_bits, checksum, checksum_bits, to_body }
+import ./rota { ValidRota, body_bits, checksum, checksum_bits, from_body, to_body }
 
 const flag_cycles = 32
 const bit_cycles = 12
@@ -107,19 +107,27 @@ fn slot_marks(body: u64, slot: Slot) -> u32 {
   if bits & 1 == 1 { one_marks } else { zero_marks }
 }
 
-type CyclesLeft = u16 where it <= word_bits * bit_cycles
+pub type Command = order(Order) | rota(ValidRota)
+
+type CyclesLeft = u16 where it <= rota_slots * bit_cycles
 
 // `recent` has the last 32 cycles' marks, and `word` the bits read since the flag, each with the
 // newest lowest. `cycles_left` is 0 between commands. The flag `may_be_late` if it lacked its last
-// mark.
-pub type Reader { word: u64, recent: u32, cycles_left: CyclesLeft, may_be_late: Bool }
-
-pub fn Reader.new() -> Reader {
-  Reader { word: 0, recent: 0, cycles_left: 0, may_be_late: false }
+// mark. A command is taken for an order until its first slot turns out to be blank.
+pub type Reader {
+  word: u64,
+  recent: u32,
+  cycles_left: CyclesLeft,
+  may_be_late: Bool,
+  is_rota: Bool,
 }
 
-// Takes the next cycle, and returns an order if that cycle completes a good command.
-pub fn Reader.push(edit self, is_marked: Bool) -> Order? {
+pub fn Reader.new() -> Reader {
+  Reader { word: 0, recent: 0, cycles_left: 0, may_be_late: false, is_rota: false }
+}
+
+// Takes the next cycle, and returns the good command that it completes, if any.
+pub fn Reader.push(edit self, is_marked: Bool) -> Command? {
   @recent = (@recent <<% 1) | u32(Int(is_marked))
 
   // A flag always starts over, so a command that was cut short can't swallow the next.
@@ -127,22 +135,47 @@ pub fn Reader.push(edit self, is_marked: Bool) -> Order? {
     @word = 0
     @cycles_left = word_bits * bit_cycles
     @may_be_late = @recent & last_flag_mark == 0
+    @is_rota = false
     return none
   }
 
   if @cycles_left == 0 { return none }
   @cycles_left -= 1
   if @cycles_left % bit_cycles != 0 { return none }
+  if @is_rota { return :rota(try @end_rota_slot()) }
   bit = last_bit(@recent) else {
-    @cycles_left = 0
+    @is_rota = @cycles_left == (word_bits - 1) * bit_cycles and last_bit_marks(@recent) == 0
+    @cycles_left = if @is_rota { (rota_slots - 1) * bit_cycles } else { 0 }
     return none
   }
 
   @word = (@word <<% 1) | bit
   if @cycles_left > 0 { return none }
   if @may_be_late and last_bit_marks(@recent).count_ones() < 2 { return none }
-  from_word(@word)
+  :order(try from_word(@word))
 }
+
+// `word` only has room for the body, so the checksum is compared a bit at a time, as it arrives.
+fn Reader.end_rota_slot(edit self) -> ValidRota? {
+  require @cycles_left < rota_slots * bit_cycles
+
+  slot = rota_slots - 1 - Int(@cycles_left) / bit_cycles
+  if preamble_slots <= slot < preamble_slots + body_bits {
+    if last_bit(@recent) is some(bit) { @word = (@word <<% 1) | bit } else { @cycles_left = 0 }
+    return none
+  }
+
+  if not could_be(last_bit_marks(@recent), slot_marks(@word, slot)) {
+    @cycles_left = 0
+    return none
+  }
+
+  if @cycles_left > 0 { none } else { from_body(@word) }
+}
+
+// Whether a slot has none but the marks that were sent, and at least one of those if there were
+// any.
+fn could_be(marks: u32, sent: u32) -> Bool { marks & ~sent == 0 and (marks != 0 or sent == 0) }
 
 fn is_flag(recent: u32) -> Bool { recent & ~flag_marks == 0 and recent.count_ones() >= 3 }
 

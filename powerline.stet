@@ -119,7 +119,7 @@ fn Listener.read_to_change(edit self, samples: [i16]) -> Size? {
 fn Listener.end_cycle(edit self, steady: Cycle?) {
   @heater.count_cycle(had_power: @meter.push(steady))
   is_marked = @finder.push(steady?.energy)
-  if @reader.push(is_marked) is some(order) { @heater.consider(order) }
+  if @reader.push(is_marked) is some(:order(order)) { @heater.consider(order) }
 }
 
 pub const command_cycles = frame.command_cycles

@@ -258,7 +258,7 @@ pub fn relay_obeys_its_commands(settings: Settings, samples: [i16]) -> Bool {
     is_relay_on = feed_one(edit listener, sample) else is_relay_on
     if observer.push(sample) is some(seen) {
       if pause_left > 0 { pause_left -= 1 } else if seen.had_power { cycles_heated += 1 }
-      if seen.order is some(order)
+      if seen.command is some(:order(order))
           and order.group == settings.group
           and last_obeyed != order
           and cycles_heated >= shortest_heating {
@@ -293,7 +293,7 @@ pub fn relay_is_off_only_as_asked(settings: Settings, samples: [i16]) -> Bool {
 
     if observer.push(sample) is some(seen) {
       if not is_relay_on { cycles_allowed -= 1 }
-      if seen.order is some(order) and order.group == settings.group and latest != order {
+      if seen.command is some(:order(order)) and order.group == settings.group and latest != order {
         cycles_allowed += 60 * Int(order.pause_seconds)
         latest = order
       }

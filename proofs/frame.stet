@@ -1,5 +1,54 @@
 part of frame
 
+// The good command that ends just before `end`, if any.
+pub spec fn command_ending(marks: [Bool], end: Int) -> Command? {
+  if order_ending(marks, end) is some(order) { return :order(order) }
+  :rota(try rota_ending(marks, end))
+}
+
+// The rota whose command ends just before `end`, if any. Its flag ended 1044 cycles ago, there's
+// been no other since, and the slots after the flag spell a body that's within the limits.
+spec fn rota_ending(marks: [Bool], end: Int) -> ValidRota? {
+  if since_flag(marks, end) != 1044 { return none }
+  from_body(try spelled_body(marks, end, 87))
+}
+
+// As much of a body as a rota's first slots spell, if they end at `end`. It's none unless they have
+// the preamble, then bits, and after 64 of those, the bits of their checksum.
+spec fn spelled_body(marks: [Bool], end: Int, slots: Int) -> u64? {
+  if slots <= 0 { return 0 }
+  earlier = try spelled_body(marks, end - 12, slots - 1)
+  if 7 < slots <= 71 {
+    if spells_bit(marks, end, false) { return (earlier <<% 1) | 0 }
+    return if spells_bit(marks, end, true) { (earlier <<% 1) | 1 } else { none }
+  }
+
+  if spells_slot(marks, end, earlier, slots - 1) { earlier } else { none }
+}
+
+// The 12 cycles before `end` spell this slot of the body's command.
+spec fn spells_slot(marks: [Bool], end: Int, body: u64, slot: Int) -> Bool {
+  if slot == 3 { return spells_key(marks, end) }
+  if slot < 7 { is_blank(marks, end) } else { spells_bit(marks, end, slot_is_one(body, slot)) }
+}
+
+// Whether this slot of the body's command is a 1. The body starts at slot 7, and its checksum
+// at 71.
+spec fn slot_is_one(body: u64, slot: Int) -> Bool {
+  if slot < 71 { has_bit(body, 70 - slot) } else { has_bit(checksum(body), 86 - slot) }
+}
+
+spec fn is_blank(marks: [Bool], end: Int) -> Bool {
+  every at in 0..12 { not is_mark(marks, end - 12 + at) }
+}
+
+// The 12 cycles before `end` have at least one of the key's marks, and no other mark.
+spec fn spells_key(marks: [Bool], end: Int) -> Bool {
+  not is_blank(marks, end) and every at in 0..12 {
+    if is_mark(marks, end - 12 + at) { at % 4 == 1 }
+  }
+}
+
 // The order whose command ends just before `end`, if any. Its flag ended 576 cycles ago, there's
 // been no other since, it's anchored, and the cycles after the flag spell a word with a good CRC.
 pub spec fn order_ending(marks: [Bool], end: Int) -> Order? {
@@ -58,24 +107,29 @@ pub spec fn Reader.has_read(self, marks: [Bool], end: Int) -> Bool {
     and if since_flag(marks, end) is some(cycles)
         and cycles < 576
         and spelled_word(marks, end - cycles % 12, cycles / 12) is some(word) {
-          @cycles_left == 576 - cycles
+          not @is_rota
+            and @cycles_left == 576 - cycles
             and @word == word
             and @may_be_late == not is_mark(marks, end - cycles - 3)
-        } else {
-          @cycles_left == 0
-        }
+        } else if since_flag(marks, end) is some(cycles)
+            and cycles < 1044
+            and spelled_body(marks, end - cycles % 12, cycles / 12) is some(body) {
+              @is_rota and @cycles_left == 1044 - cycles and @word == body
+            } else {
+              @cycles_left == 0
+            }
 }
 
-// Whatever is on the line, the reader gives an order exactly when its command ends. This drives the
-// real reader, and returns the order that the last cycle gave, if any.
-pub fn order_at_end(marks: [Bool]) -> Order? {
-  claim result == order_ending(marks, marks.size)
-  claim if result is some(order) { spells_word(marks, marks.size, to_word(order), 48) }
+// Whatever is on the line, the reader gives a command exactly when it ends. This drives the real
+// reader, and returns the command that the last cycle gave, if any.
+pub fn command_at_end(marks: [Bool]) -> Command? {
+  claim result == command_ending(marks, marks.size)
+  claim if result is some(:order(order)) { spells_word(marks, marks.size, to_word(order), 48) }
 
-  var reader = Reader(), found: Order? = none
+  var reader = Reader(), found: Command? = none
   for at, is_marked in marks {
     // The reader's state is just what the marks so far say it should be.
-    invariant reader.has_read(marks, at) and found == order_ending(marks, at)
+    invariant reader.has_read(marks, at) and found == command_ending(marks, at)
 
     found = reader.read_next(is_marked, proof_only(marks), proof_only(at))
   }
@@ -90,10 +144,10 @@ pub fn Reader.read_next(
   is_marked: Bool,
   marks: ProofOnly<[Bool]>,
   at: ProofOnly<Int>,
-) -> Order? {
+) -> Command? {
   proved require @has_read(marks, at) and at < marks.size and is_marked == marks[at]
   claim @has_read(marks, at + 1)
-  claim result == order_ending(marks, at + 1)
+  claim result == command_ending(marks, at + 1)
 
   found = @push(is_marked)
   proof flag_is_spelled(@recent, marks, at + 1)

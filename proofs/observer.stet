@@ -1,14 +1,13 @@
 // Watches the same samples as a listener, so that a rule can speak of the cycles and commands in
 // them. It finds cycles, power and marks with the real parts, and keeps every mark.
 import ../cycles { CycleClock }
-import ../frame { Reader, later_marks_change_nothing, order_ending }
+import ../frame { Command, Reader, command_ending, later_marks_change_nothing }
 import ../marks { MarkFinder }
-import ../order { Order }
 import ../power { PowerMeter }
 import ../powerline { Listener, Settings }
 
-// A cycle that just ended, and the order whose command it completed.
-pub data Seen { had_power: Bool, order: Order? }
+// A cycle that just ended, and the command that it completed.
+pub data Seen { had_power: Bool, command: Command? }
 
 pub type Observer {
   clock: CycleClock,
@@ -31,8 +30,8 @@ pub fn Observer.new(settings: Settings) -> Observer {
 
 // Returns none unless the sample ends a cycle.
 pub fn Observer.push(edit self, sample: i16) -> Seen? {
-  // It sees an order exactly when the marks so far end with its command.
-  claim if result is some(seen) { seen.order == order_ending(@marks, @marks.size) }
+  // It sees a command exactly when the marks so far end with it.
+  claim if result is some(seen) { seen.command == command_ending(@marks, @marks.size) }
 
   step = @clock.step(sample)
   @clock = step.clock
@@ -40,8 +39,8 @@ pub fn Observer.push(edit self, sample: i16) -> Seen? {
   is_marked = @finder.push(tick.steady?.energy)
   proof later_marks_change_nothing(@reader, @marks, is_marked)
   @marks.push(is_marked)
-  order = @reader.read_next(is_marked, proof_only(@marks), proof_only(@marks.size - 1))
-  Seen { had_power: @meter.push(tick.steady), order }
+  command = @reader.read_next(is_marked, proof_only(@marks), proof_only(@marks.size - 1))
+  Seen { had_power: @meter.push(tick.steady), command }
 }
 
 pub spec fn Observer.is_in_step(self, listener: Listener) -> Bool {

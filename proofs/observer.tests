@@ -1,4 +1,5 @@
 import ../generator { Generator }
+import ../order { Order }
 
 // The rules in proved.stet would say little if the observer never saw a command or any power.
 test "an observer sees a real wave's cycles, power and command" {
@@ -18,5 +19,5 @@ test "an observer sees a real wave's cycles, power and command" {
 
   // The first crossing only starts a cycle, and the last cycle hasn't ended.
   expect seen.size == 640 and seen.count(cycle => cycle.had_power) == 639
-  expect seen.filter_map(cycle => cycle.order) == [order]
+  expect seen.filter_map(cycle => cycle.command) == [:order(order)]
 }

@@ -19,7 +19,7 @@ pub fn sent_order_is_read(before: [Bool], order: Order, gap_start: u16, gap_size
 
   marks = before + command
   proof gap_is_survived(marks, before.size, order, gap_start, gap_size)
-  order_at_end(marks) == order
+  command_at_end(marks) == :order(order)
 }
 
 // A command is read from three of its flag's marks and one of each bit's, if that includes the
