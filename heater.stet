@@ -2,9 +2,7 @@
 
 must not panic
 
-import ./order { Order, Seconds }
-
-pub const cycles_per_second = 60
+import ./order { Order, Seconds, cycles_in }
 
 pub data Policy { group: u8, max_pause_seconds: Seconds, min_heating_seconds: Seconds }
 
@@ -62,5 +60,3 @@ pub fn Heater.consider(edit self, order: Order) {
   @is_on = false
   @last_obeyed = order
 }
-
-fn cycles_in(seconds: Seconds) -> u32 { u32(seconds) * cycles_per_second }

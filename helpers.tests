@@ -45,3 +45,12 @@ pub fn RotaSeed.rota(self) -> Rota {
     age_seconds: Int(@age) % max(rounds * groups * turn_seconds, 1),
   }
 }
+
+// The ticket's rule for whether a second of a rota is one of the group's turns.
+pub fn is_turn(rota: Rota, group: Int, second: Int) -> Bool {
+  turn = second / rota.turn_seconds
+  turn < rota.rounds * rota.groups
+    and List
+      .filled_by(rota.off_at_once, n => rota.first_group + (turn + n) % rota.groups)
+      .has(group)
+}

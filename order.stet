@@ -15,6 +15,10 @@ const polynomial: u16 = 0x3d65
 // A time on the generator's clock, where a second is 60 cycles however long they take.
 pub type Seconds = u16 where it >= 1
 
+pub const cycles_per_second = 60
+
+pub fn cycles_in(seconds: Seconds) -> u32 { u32(seconds) * cycles_per_second }
+
 // Tells the heaters of one group to pause. Copies of an order have the same serial number, and the
 // sender changes it for each new order.
 pub data Order { group: u8, serial: u8, pause_seconds: Seconds }

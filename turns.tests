@@ -1,0 +1,81 @@
+import ./helpers { RotaSeed, is_turn, three_groups }
+import ./rota { Rota }
+
+fn following(rota: Rota, group: u8) -> Turns {
+  var turns = Turns()
+  turns.take_up(rota, group)
+  turns
+}
+
+fn Turns.run(edit self, cycles: Int) {
+  for _ in 0..cycles { @count_cycle() }
+}
+
+// The seconds from this one until the group's consecutive turns end.
+fn seconds_to_pause(rota: Rota, group: Int, from: Int) -> Int {
+  var second = from
+  while is_turn(rota, group, second) { second += 1 }
+  second - from
+}
+
+test "there are no turns before the first rota" { expect Turns().cycles_to_pause() is none }
+
+test "every cycle of every shape of rota is in the right turn" {
+  groups = each(2..=16)
+  for off_at_once in 1..groups {
+    rota = Rota { ..three_groups, groups, off_at_once, turn_seconds: 1 }
+    for group in 0..groups + 2 {
+      var turns = following(rota, u8(group))
+      for second in 0..3 * groups {
+        seconds = seconds_to_pause(rota, group, second)
+        for cycle in 0..60 {
+          expect turns.cycles_to_pause()
+            == if seconds > 0 { u32(60 * seconds - cycle) } else { none }
+          turns.count_cycle()
+        }
+      }
+    }
+  }
+}
+
+test "a rota of any age is joined in the right turn" (seed: RotaSeed, place: u8) {
+  rota = seed.rota()
+  group = rota.first_group + Int(place) % rota.groups
+  seconds = seconds_to_pause(rota, group, rota.age_seconds)
+  expect following(rota, u8(group)).cycles_to_pause()
+    == if seconds > 0 { u32(60 * seconds) } else { none }
+}
+
+test "listeners that catch different copies keep the same turns" {
+  var early = following(three_groups, 2)
+  early.run(30 * 60)
+  expect early == following(Rota { ..three_groups, age_seconds: 30 }, 2)
+}
+
+test "a rota with the last one's serial changes nothing, even after that has ended" {
+  var turns = following(three_groups, 1)
+  turns.run(each(0, 100, 7200, 10_000))
+  before = turns
+  turns.take_up(Rota { ..three_groups, age_seconds: each(0, 70), off_at_once: each(1, 2) }, 1)
+  expect turns == before
+}
+
+test "a rota for other groups is ignored, and so is its serial" {
+  var turns = following(three_groups, 3)
+  turns.take_up(Rota { ..three_groups, serial: 2, first_group: each(0, 4) }, 3)
+  expect turns == following(three_groups, 3)
+  turns.take_up(Rota { ..three_groups, serial: 2, first_group: 3 }, 3)
+  expect turns.cycles_to_pause() == 1200
+}
+
+test "any other rota replaces the old one, and one of no rounds cancels it" {
+  var turns = following(Rota { ..three_groups, serial: 0 }, 1)
+  expect turns.cycles_to_pause() == 1200
+  turns.take_up(Rota { ..three_groups, serial: 255, turn_seconds: 7 }, 1)
+  expect turns.cycles_to_pause() == 420
+  turns.take_up(Rota { ..three_groups, serial: 0, rounds: 0 }, 1)
+  for _ in 0..7200 {
+    expect turns.cycles_to_pause() is none
+    turns.count_cycle()
+  }
+}
