@@ -1,62 +1,98 @@
-// Decides when one heater is on, from the cycles that pass and the orders that are read.
+// Decides when one heater is on, from the cycles that pass and the commands that are read.
 
 must not panic
 
 import ./order { Order, Seconds, cycles_in }
+import ./rota { ValidRota }
+import ./turns { Turns }
 
 pub data Policy { group: u8, max_pause_seconds: Seconds, min_heating_seconds: Seconds }
 
 // `cycles_left` counts down a pause while the heater is off, and the minimum heating time while
-// it's on.
+// it's on. The fields are in order of size, and don't include a whole Policy, since any padding
+// would take a listener over 100 bytes.
 pub type Heater {
-  pub readonly policy: Policy,
-  pub readonly is_on: Bool,
+  pub readonly turns: Turns,
   pub readonly cycles_left: u32,
   pub readonly last_obeyed: Order?,
+  max_pause_seconds: Seconds,
+  min_heating_seconds: Seconds,
+  group: u8,
+  pub readonly is_on: Bool,
 }
-  claim @is_on or 1 <= @cycles_left <= cycles_in(@policy.max_pause_seconds)
+  claim @is_on or 1 <= @cycles_left <= cycles_in(@max_pause_seconds)
 
 // The device may have been restarted in a pause, so it starts by owing the minimum heating time.
 pub fn Heater.new(policy: Policy) -> Heater {
+  Policy { group, max_pause_seconds, min_heating_seconds } = policy
   Heater {
-    policy,
-    is_on: true,
-    cycles_left: cycles_in(policy.min_heating_seconds),
+    turns: Turns(),
+    cycles_left: cycles_in(min_heating_seconds),
     last_obeyed: none,
+    max_pause_seconds,
+    min_heating_seconds,
+    group,
+    is_on: true,
   }
 }
 
-// Every cycle shortens a pause, but one that may have had no power doesn't count as heating.
+pub spec fn Heater.policy(self) -> Policy {
+  Policy {
+    group: @group,
+    max_pause_seconds: @max_pause_seconds,
+    min_heating_seconds: @min_heating_seconds,
+  }
+}
+
+// Every cycle shortens a pause, but one that may have had no power doesn't count as heating. The
+// turns run on regardless.
 pub fn Heater.count_cycle(edit self, had_power: Bool) {
   claim if old @is_on { @is_on }
 
+  @turns.count_cycle()
   if @is_on {
     if had_power and @cycles_left > 0 { @cycles_left -= 1 }
   } else if @cycles_left > 1 {
     @cycles_left -= 1
   } else {
     @is_on = true
-    @cycles_left = cycles_in(@policy.min_heating_seconds)
+    @cycles_left = cycles_in(@min_heating_seconds)
   }
 }
 
 // Starts a pause if the order may be obeyed now. Otherwise the order is forgotten.
 pub fn Heater.consider(edit self, order: Order) {
-  spec is_new_and_mine = order.group == (old @policy).group and old @last_obeyed != order
+  spec is_new_and_mine = order.group == old @group and old @last_obeyed != order
   spec was_warm = old @is_on and old @cycles_left == 0
 
   claim if is_new_and_mine and was_warm {
     not @is_on
       and @last_obeyed == order
-      and @policy == old @policy
-      and @cycles_left == 60 * min(Int(order.pause_seconds), Int(@policy.max_pause_seconds))
+      and @policy() == (old self).policy()
+      and @turns == old @turns
+      and @cycles_left == 60 * min(Int(order.pause_seconds), Int(@max_pause_seconds))
   } else {
     identical(self, old self)
   }
 
-  if order.group != @policy.group or @last_obeyed == order { return }
-  if not @is_on or @cycles_left > 0 { return }
-  @cycles_left = cycles_in(min(order.pause_seconds, @policy.max_pause_seconds))
-  @is_on = false
+  if order.group != @group or @last_obeyed == order or not @is_warm() { return }
+  @pause(cycles_in(order.pause_seconds))
   @last_obeyed = order
+}
+
+// A rota is taken up even in a pause, which keeps its end.
+pub fn Heater.take_up(edit self, rota: ValidRota) { @turns.take_up(rota, @group) }
+
+// Starts a pause if it's the group's turn, and the heater has had its time.
+pub fn Heater.take_turn(edit self) {
+  if @is_warm() and @turns.cycles_to_pause() is some(cycles) { @pause(cycles) }
+}
+
+fn Heater.is_warm(self) -> Bool { @is_on and @cycles_left == 0 }
+
+fn Heater.pause(edit self, cycles: u32) {
+  require cycles >= 1
+
+  @cycles_left = min(cycles, cycles_in(@max_pause_seconds))
+  @is_on = false
 }

@@ -23,11 +23,11 @@ pub type SampleRate = cycles.SampleRate
 pub type Peak = cycles.Peak
 
 pub data Settings {
-  // The listener obeys only the orders for this group.
+  // The listener obeys only the commands for this group.
   group: u8,
-  // An order for a longer pause is cut to this.
+  // A longer pause is cut to this.
   max_pause_seconds: Seconds,
-  // No order is obeyed until the heater has run this long, after a pause or a start.
+  // No pause starts until the heater has run this long, after a pause or a start.
   min_heating_seconds: Seconds,
   sample_rate: SampleRate,
   // The wave's usual height. The samples have to be centered on 0.
@@ -119,7 +119,12 @@ fn Listener.read_to_change(edit self, samples: [i16]) -> Size? {
 fn Listener.end_cycle(edit self, steady: Cycle?) {
   @heater.count_cycle(had_power: @meter.push(steady))
   is_marked = @finder.push(steady?.energy)
-  if @reader.push(is_marked) is some(:order(order)) { @heater.consider(order) }
+  command = @reader.push(is_marked)
+
+  // A new rota replaces this cycle's turn too, and a turn comes before an order.
+  if command is some(:rota(rota)) { @heater.take_up(rota) }
+  @heater.take_turn()
+  if command is some(:order(order)) { @heater.consider(order) }
 }
 
 pub const command_cycles = frame.command_cycles

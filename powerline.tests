@@ -145,8 +145,8 @@ test "a wave at 77 Hz shortens the heating time to 0.78 of its length" {
 }
 
 // memory_size rounds up as an allocator does, which only a long list makes negligible.
-test "the decoder's state is 88 bytes, settings and padding included" {
+test "the decoder's state is 96 bytes, settings and padding included" {
   count = 1 << 17
   size = bytes.memory_size(List.filled(count, Listener(settings))) else panic("it's plain data")
-  expect size / count == 88
+  expect size / count == 96
 }

@@ -331,7 +331,7 @@ spec fn is_set_to(listener: Listener, settings: Settings) -> Bool {
   Settings { group, max_pause_seconds, min_heating_seconds, sample_rate, peak } = settings
   listener.clock.sample_rate == sample_rate
     and listener.meter.peak == peak
-    and listener.heater.policy == Policy { group, max_pause_seconds, min_heating_seconds }
+    and listener.heater.policy() == Policy { group, max_pause_seconds, min_heating_seconds }
 }
 
 fn feed_all(edit listener: Listener, samples: [i16]) -> List<Decision> {

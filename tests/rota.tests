@@ -1,6 +1,8 @@
 // Rotas as a user sees them.
+import ../generator { Generator }
 import ../helpers { three_groups }
-import ../powerline { Rota, marks_for_rota, rota_cycles }
+import ../powerline { Listener, Order, Rota, Settings, marks_for, marks_for_rota, rota_cycles }
+import ./installed { read_as_installed }
 
 test "a sender is refused a rota that's outside the limits" {
   rota = each(
@@ -29,3 +31,168 @@ test "a sender gets marks for a rota that's just within them" {
 
 // That's under 25 seconds by the wall clock too, even at 50 Hz.
 expect rota_cycles == 18 * 60
+
+const usual = Settings {
+  group: 1,
+  max_pause_seconds: 600,
+  min_heating_seconds: 10,
+  sample_rate: 1920,
+  peak: 20_000,
+}
+
+// Times are from the rota's start. The wave begins a minute earlier, so that heaters are warm by
+// then.
+const warm_up = 60 * 60
+
+// Whether each cycle on the line is marked.
+type Line { marks: List<Bool> }
+
+fn line_with(rota: Rota, seconds: Int = 160) -> Line {
+  var line = Line { marks: List.filled(warm_up + 60 * seconds, false) }
+  line.send_rota(rota, rota.age_seconds)
+  line
+}
+
+// Sends a command so that it takes effect at this second, which is one cycle after it ends.
+fn Line.send(edit self, command: [Bool], second: Int) {
+  end = warm_up + 60 * second - 1
+  expect not @marks[end - command.size..end].has(true)
+  @marks[end - command.size..end].copy_from(command)
+}
+
+fn Line.send_rota(edit self, rota: Rota, second: Int) {
+  @send(marks_for_rota(rota) else panic("the rota is within the limits"), second)
+}
+
+// Returns the samples of each cycle.
+fn Line.wave(self, final_hertz: F64 = 60.0) -> List<List<i16>> {
+  var generator = Generator(1920, 20_000), cycles = List<List<i16>>()
+  generator.noise = 200
+  for at, is_marked in @marks {
+    generator.target_hertz = 60.0 + (final_hertz - 60.0) * F64(at) / F64(@marks.size)
+    cycles.push(generator.play([is_marked]))
+  }
+
+  cycles
+}
+
+// Returns the cycles in which the heater goes off and comes back on, and expects that it ends up
+// on.
+fn pause_cycles(wave: [List<i16>], settings: Settings) -> List<(Int, Int)> {
+  var listener = Listener(settings), changes = List<Int>()
+  for at, samples in wave {
+    listener.feed(samples, decision => {
+      expect decision.is_on == (changes.size % 2 == 1)
+      changes.push(at - warm_up)
+    })
+  }
+
+  expect changes.size % 2 == 0
+  List.filled_by(changes.size / 2, n => (changes[2 * n], changes[2 * n + 1]))
+}
+
+// The same in seconds, which have to be right to the cycle.
+fn pauses(wave: [List<i16>], group: u8, settings: Settings = usual) -> List<(Int, Int)> {
+  pause_cycles(wave, Settings { ..settings, group }).map(((off, on)) => {
+    expect off % 60 == 0 and on % 60 == 0
+    (off / 60, on / 60)
+  })
+}
+
+fn expect_usual_turns(wave: [List<i16>]) {
+  expect pauses(wave, 1) == [(0, 20), (60, 80)]
+  expect pauses(wave, 2) == [(20, 40), (80, 100)]
+  expect pauses(wave, 3) == [(40, 60), (100, 120)]
+}
+
+test "three groups take turns, to the cycle, even while the wave drifts" {
+  line = line_with(three_groups)
+  wave = line.wave(each(60.0, 54.0))
+  expect_usual_turns(wave)
+  expect pauses(wave, 0).is_empty() and pauses(wave, 4).is_empty()
+  expect read_as_installed(line.marks).is_empty()
+}
+
+test "consecutive turns make one pause" {
+  wave = line_with(Rota { ..three_groups, off_at_once: 2 }).wave()
+  expect pauses(wave, 1) == [(0, 20), (40, 80), (100, 120)]
+  expect pauses(wave, 2) == [(0, 40), (60, 100)]
+  expect pauses(wave, 3) == [(20, 60), (80, 120)]
+}
+
+test "a late copy joins the turns, and stale ones after it change nothing" {
+  var line = line_with(Rota { ..three_groups, age_seconds: 30 }, 280)
+  line.send_rota(three_groups, 70)
+  line.send_rota(three_groups, 150)
+  wave = line.wave()
+  expect pauses(wave, 1) == [(60, 80)]
+  expect pauses(wave, 2) == [(30, 40), (80, 100)]
+}
+
+test "a turn that's longer than the maximum is broken by the minimum heating time" {
+  wave = line_with(Rota { ..three_groups, groups: 2, turn_seconds: 60, rounds: 1 }).wave()
+  expect pauses(wave, 1, Settings { ..usual, max_pause_seconds: 25 }) == [(0, 25), (35, 60)]
+}
+
+test "a heater that's owed heating starts its pause late, and ends it on time" {
+  expect pauses(line_with(three_groups).wave(), 1, Settings { ..usual, min_heating_seconds: 50 })
+    == [(0, 20), (70, 80)]
+}
+
+test "a heater that gets no heating takes no more turns" {
+  var wave = line_with(three_groups).wave()
+  for edit samples in wave[warm_up + 10 * 60..] { samples.fill(0) }
+  expect pauses(wave, 1, Settings { ..usual, min_heating_seconds: each(10, 50) }) == [(0, 20)]
+}
+
+test "the turns run on through a dead line" {
+  var wave = line_with(three_groups).wave()
+  for edit samples in wave[warm_up + 10 * 60..warm_up + 45 * 60] { samples.fill(0) }
+  expect_usual_turns(wave)
+}
+
+test "an order works during a rota, unless a turn's pause starts in the same cycle" {
+  (second, expected): (Int, List<(Int, Int)>) =
+    each((20, [(20, 35), (45, 60), (100, 120)]), (40, [(40, 60), (100, 120)]))
+
+  var line = line_with(three_groups)
+  line.send(marks_for(Order { group: 3, serial: 1, pause_seconds: 15 }), second)
+  expect pauses(line.wave(), 3) == expected
+}
+
+test "a rota of no rounds cancels the old one, but a pause under way keeps its end" {
+  var line = line_with(three_groups)
+  line.send_rota(Rota { ..three_groups, serial: 2, rounds: 0 }, 30)
+  wave = line.wave()
+  expect pauses(wave, 1) == [(0, 20)]
+  expect pauses(wave, 2) == [(20, 40)]
+  expect pauses(wave, 3).is_empty()
+}
+
+test "a rota for other groups cancels nothing" {
+  var line = line_with(three_groups)
+  line.send_rota(Rota { ..three_groups, serial: 2, rounds: 0, first_group: 4 }, 30)
+  expect_usual_turns(line.wave())
+}
+
+test "a turn doesn't start in the cycle when its rota is canceled" {
+  var line = line_with(three_groups)
+  line.send_rota(Rota { ..three_groups, serial: 2, rounds: 0 }, 20)
+  expect pauses(line.wave(), 2).is_empty()
+}
+
+test "a new rota is taken up in a pause, and doesn't extend it" {
+  var line = line_with(three_groups)
+  line.send_rota(
+    Rota { ..three_groups, serial: 2, first_group: 2, turn_seconds: 40, rounds: 1 },
+    30,
+  )
+  expect pauses(line.wave(), 2) == [(20, 40), (50, 70)]
+}
+
+test "a restart forgets the rota, until a copy comes" {
+  var line = line_with(three_groups)
+  expect pause_cycles(line.wave()[warm_up..], usual).is_empty()
+  line.send_rota(Rota { ..three_groups, age_seconds: 65 }, 65)
+  expect pause_cycles(line.wave()[warm_up..], usual) == [(65 * 60 - warm_up, 80 * 60 - warm_up)]
+}
