@@ -3,7 +3,10 @@ import math { tau }
 import random
 
 import ../generator { Generator }
-import ../powerline { Decision, Listener, Order, Settings, command_cycles, marks_for }
+import ../helpers { three_groups }
+import ../powerline {
+  Decision, Listener, Order, Rota, Settings, command_cycles, marks_for, marks_for_rota, rota_cycles,
+}
 
 const settings = Settings {
   group: 3,
@@ -272,13 +275,13 @@ test "a command that has only lost marks never turns off another group's heater"
 // Each has a position in the command and a size, in samples.
 type Damage = dropout(u16, u8) | sag(u16, u8) | static(u16, u8) | cut(u16, u8) | stutter(u16, u8)
 
-fn damaged(take samples: List<i16>, damage: Damage) -> List<i16> {
+fn damaged(take samples: List<i16>, damage: Damage, cycles: Int = command_cycles) -> List<i16> {
   :dropout(place, size)
     | :sag(place, size)
     | :static(place, size)
     | :cut(place, size)
     | :stutter(place, size) = damage
-  start = lead_cycles * period + Int(place) * 7919 % (command_cycles * period)
+  start = lead_cycles * period + Int(place) * 7919 % (cycles * period)
   if start + size > samples.size { return samples }
   end = start + size
   var rng = random.new(place)
@@ -326,4 +329,79 @@ test "noise alone never turns the heater off" (seed: u8, loudness: u16) {
   warm_up = generator.idle(70)
   generator.noise = loudness
   expect listen(warm_up + generator.idle(2000)).is_empty()
+}
+
+// Group 3 has the first turn, of 2 s.
+const turn_2s = Rota { ..three_groups, first_group: 3, turn_seconds: 2, rounds: 1 }
+
+fn broadcast_rota(take generator: Generator) -> List<i16> {
+  marks = marks_for_rota(turn_2s) else panic("the rota is within the limits")
+  generator.idle(lead_cycles) + generator.play(marks) + generator.idle(130)
+}
+
+test "a rota is followed within the same limits as an order, all at once" (
+  sample_rate: LowRate,
+  tenths: TenthsOfHertz,
+  height: Height,
+  is_reversed: Bool,
+  missed: Missed,
+  seed: u32,
+) {
+  var generator =
+    Generator(sample_rate, if is_reversed { -height } else { height }, F64(tenths) / 10.0, seed)
+  generator.noise = u16(height / 100)
+  var samples = broadcast_rota(generator), rng = random.new(seed)
+  crossing = 4 * (lead_cycles + rng.below(rota_cycles - 4)) + if is_reversed { 2 } else { 0 }
+  start = (crossing - 1) * sample_rate * 10 / (4 * tenths)
+  end = (crossing + 4 * missed - 2) * sample_rate * 10 / (4 * tenths)
+  if missed > 0 { samples[start..end].fill(0) }
+  decisions = listen(samples, Settings { ..settings, sample_rate: u32(sample_rate) })
+  expect paused_for_2s(decisions, F64(sample_rate) * 10.0 / F64(tenths))
+}
+
+test "a rota is followed though the frequency swings through its command" {
+  (first, second) = each((50.0, 70.0), (70.0, 50.0))
+  var generator = generator_for(hertz: first)
+  generator.target_hertz = second
+  expect paused_for_2s(listen(broadcast_rota(generator)), 1920.0 / second)
+}
+
+test "a rota survives up to four missed crossings in a row, and its turns don't shift" {
+  missed = each(1..=4)
+  whole = broadcast_rota(generator_for())
+  ends = (lead_cycles + rota_cycles + 1 + 120) * period
+
+  // This covers the flag, the preamble and the end closely, and samples the rest.
+  for cycle in 0..rota_cycles {
+    if 132 <= cycle < rota_cycles - 12 and cycle % 37 != 0 { continue }
+    var samples = copy whole
+    crossing = (lead_cycles + cycle) * period
+    samples[crossing - period / 4..crossing + missed * period - period / 2].fill(0)
+    [_, on] = listen(samples) else panic("there should be one pause")
+    expect 0 <= on.at - ends <= 2
+  }
+}
+
+test "a rota survives a missed crossing in every one of its slots" {
+  var samples = broadcast_rota(generator_for())
+  for cycle in lead_cycles + 4..lead_cycles + rota_cycles by 12 {
+    samples[cycle * period - period / 4..cycle * period + period / 2].fill(0)
+  }
+
+  expect paused_for_2s(listen(samples))
+}
+
+test "no damage makes a rota mean something else" (damages: List<Damage>) {
+  var samples = broadcast_rota(generator_for()), generator = generator_for()
+  for damage in damages { samples = damaged(samples, damage, rota_cycles) }
+  samples.append(generator.idle(400))
+  for group in [u8(1), 2, 6, 7] {
+    expect listen(samples, Settings { ..settings, group }).is_empty()
+  }
+
+  // Each of its own groups ignores it, or pauses for one turn, to the nearest second.
+  for group in [u8(3), 4, 5] {
+    decisions = listen(samples, Settings { ..settings, group })
+    expect decisions.is_empty() or decisions is [off, on] and (on.at - off.at + 960) / 1920 == 2
+  }
 }

@@ -1,0 +1,127 @@
+// A listener against a slow model of one, which is written from the rules in NOTES.md.
+import ../generator { Generator }
+import ../helpers { is_turn }
+import ../powerline { Listener, Order, Rota, Settings, marks_for, marks_for_rota }
+
+// Few values make copies and overlaps common.
+type Few = Int where 0 <= it <= 3
+type Short = u16 where 1 <= it <= 30
+
+data SmallRota {
+  serial: Few,
+  first_group: Few,
+  groups: Few,
+  off: u8,
+  turn: Short,
+  rounds: Few,
+  age: u16,
+}
+
+type Sending =
+  | order(Few, Few, Short)
+  | rota(SmallRota)
+  | damaged(SmallRota, u16)
+  | wait(Short)
+  | slip(Few)
+
+type Sendings = List<Sending> where it.size <= 12
+type Heard = order(Order) | rota(Rota)
+
+fn SmallRota.rota(self) -> Rota {
+  groups = 2 + @groups
+  Rota {
+    serial: @serial,
+    first_group: @first_group,
+    groups,
+    off_at_once: 1 + Int(@off) % (groups - 1),
+    turn_seconds: @turn,
+    rounds: @rounds,
+    age_seconds: Int(@age) % max(@rounds * groups * Int(@turn), 1),
+  }
+}
+
+// Whether the heater is on in each cycle, given the cycle in which each command takes effect.
+fn model(settings: Settings, heard: Map<Int, Heard>, cycles: Int) -> List<Bool> {
+  group = Int(settings.group)
+  longest_pause = 60 * Int(settings.max_pause_seconds)
+  var followed: Rota? = none, began = 0, last_obeyed: Order? = none
+
+  // The clock's first whole cycle is the wave's second.
+  var back_on = 1, states = List<Bool>()
+  for now in 0..cycles {
+    if heard.get(now) is some(:rota(rota))
+        and rota.first_group <= group < rota.first_group + rota.groups
+        and followed?.serial != rota.serial {
+      (followed, began) = (rota, now - 60 * rota.age_seconds)
+    }
+
+    if now >= back_on + 60 * Int(settings.min_heating_seconds) {
+      var end = now
+      while followed is some(rota) and is_turn(rota, group, (end - began) / 60) { end += 1 }
+      if end == now
+          and heard.get(now) is some(:order(order))
+          and order.group == group
+          and last_obeyed != order {
+        (end, last_obeyed) = (now + 60 * Int(order.pause_seconds), order)
+      }
+
+      if end > now { back_on = min(end, now + longest_pause) }
+    }
+
+    states.push(now == 0 or now >= back_on)
+  }
+
+  states
+}
+
+test "a listener agrees with the model, on any mix of rotas, orders, copies and damage" (
+  sendings: Sendings,
+  max_pause_seconds: Short,
+  min_heating_seconds: Short,
+) {
+  var marks = List.filled(60, false), heard = Map<Int, Heard>()
+  for sending in sendings {
+    match sending {
+      :order(group, serial, pause_seconds) => {
+        order = Order { group: u8(group), serial: u8(serial), pause_seconds }
+
+        // This makes it take whole seconds, so that it often falls on the start of a turn.
+        marks.grow_by(52, false)
+        marks.extend(marks_for(order))
+        heard[marks.size + 1] = :order(order)
+      }
+      :rota(small) => {
+        marks.extend(marks_for_rota(small.rota()) else panic("a small rota is within the limits"))
+        heard[marks.size + 1] = :rota(small.rota())
+      }
+      :damaged(small, place) => {
+        var command = marks_for_rota(small.rota()) else panic("a small rota is within the limits")
+        bit = 120 + 12 * (Int(place) % 80)
+        for at in bit..bit + 12 by 2 { command[at] = not command[at] }
+        marks.extend(command)
+      }
+      :wait(seconds) => marks.grow_by(60 * Int(seconds), false)
+      :slip(cycles) => marks.grow_by(cycles, false)
+    }
+  }
+
+  marks.grow_by(60 * 60, false)
+  var generator = Generator(1020, 20_000)
+  generator.noise = 200
+  wave = marks.map(is_marked => generator.play([is_marked]))
+  for group in [u8(1), 3] {
+    settings = Settings {
+      group,
+      max_pause_seconds,
+      min_heating_seconds,
+      sample_rate: 1020,
+      peak: 20_000,
+    }
+
+    var listener = Listener(settings), is_relay_on = true
+    for at, is_on in model(settings, heard, marks.size) {
+      listener.feed(wave[at], decision => { is_relay_on = decision.is_on })
+      expect is_relay_on == is_on
+    }
+  }
+}
