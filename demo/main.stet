@@ -1,7 +1,7 @@
-// Three water lines share one generator, and take turns to pause. The times are seconds where a
-// real village would use minutes.
+// Three water lines share one generator, and take turns to pause, first by orders and then by a
+// rota. The times are seconds where a real village would use minutes.
 import ../generator { Generator }
-import ../powerline { Listener, Order, Settings }
+import ../powerline { Listener, Order, Rota, Settings, marks_for_rota }
 
 const sample_rate = 2000
 const peak = 20_000
@@ -47,6 +47,10 @@ fn with_dropout(take samples: List<i16>, size: Size) -> List<i16> {
   samples
 }
 
+fn send_rota(edit generator: Generator, rota: Rota) -> List<i16> {
+  generator.play(marks_for_rota(rota) else panic("the village's rota is within the limits"))
+}
+
 fn main() {
   var village = Village {
     lines: [water_line("school", 1), water_line("clinic", 2), water_line("washeteria", 3)],
@@ -83,6 +87,27 @@ fn main() {
   village.hear("The generator stalls, and the pause still ends.", generator.idle(20 * 60))
   generator.peak = F64(peak)
   village.hear("The power is back.", generator.idle(10 * 60))
+
+  rota = Rota {
+    serial: 1,
+    first_group: 1,
+    groups: 3,
+    off_at_once: 1,
+    turn_seconds: 10,
+    rounds: 2,
+    age_seconds: 0,
+  }
+
+  village.hear(
+    "One rota gives all three two rounds of 10 s turns.",
+    send_rota(edit generator, rota),
+  )
+  village.hear(
+    "A copy is sent with its age, for anyone who missed it.",
+    send_rota(edit generator, Rota { ..rota, age_seconds: 18 }),
+  )
+
+  village.hear("Nothing more is sent, and the turns go on.", generator.idle(50 * 60))
 
   Console.print("")
   for line in village.lines { Console.print("{line.name.pad_end(10)}  {line.timeline}") }
