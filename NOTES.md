@@ -1,7 +1,10 @@
 # Notes
 
 ## Open questions
-None. The owner settled the earlier ones as built, and README.md gives each under Limits.
+- **Should a copy of a rota put a listener's clock right?** The ticket says that it changes nothing,
+  and it doesn't. But on a dead line each listener counts at the frequency that it last measured, so
+  ten minutes without power left them up to 4 s apart. Two groups can then be on together at each
+  handover, until the sender gives the rota a new serial number. README.md tells it to.
 
 ## Rules that must always hold
 1. A damaged command never turns my heater off.

@@ -2,7 +2,7 @@
 Switches one water-line heater by slow commands that are marked on a generator's alternating
 current, so that a village's heaters can take turns. You feed it chunks of voltage samples, and it
 tells you when to turn the heater off and on. It counts the wave's cycles as its clock, and uses
-integers, no heap and 88 bytes of state. The code is invented, and has only met a simulated line.
+integers, no heap and 96 bytes of state. The code is invented, and has only met a simulated line.
 
 ## Using it
 Add it with `stet add PATH/TO/THIS/FOLDER village/powerline`.
@@ -51,12 +51,82 @@ This prints `on`, `off` and `on`. For a whole village, run `stet run demo/main.s
 
 bench/main.stet decodes a day of samples at 2,000 a second in about 0.2 s on a server's core.
 
+## Rotas
+An order asks one group for one pause. A rota sets the turns of up to 16 consecutive groups for up
+to a day, and their listeners follow it by themselves.
+
+```stet
+import village/powerline { Listener, Rota, Settings, marks_for_rota }
+import village/powerline/generator { Generator }
+
+fn main() {
+  rota = Rota {
+    serial: 1,
+    first_group: 1,
+    groups: 3,
+    off_at_once: 1,
+    turn_seconds: 20,
+    rounds: 2,
+    age_seconds: 0,
+  }
+
+  marks = marks_for_rota(rota) else {
+    Log.line("that rota is outside the limits")
+    return
+  }
+
+  var listener = Listener(Settings {
+    group: 2,
+    max_pause_seconds: 600,
+    min_heating_seconds: 10,
+    sample_rate: 2000,
+    peak: 20_000,
+  })
+
+  var line = Generator(sample_rate: 2000, peak: 20_000)
+  listener.feed(line.play(marks) + line.idle(1), _ => {})
+  listener.feed(line.idle(130 * 60), decision => {
+    Console.print("{if decision.is_on { "on" } else { "off" }} at {decision.at / 2000} s")
+  })
+}
+```
+Group 2 is off from 20 to 40 s and from 80 to 100 s. Group 1 has the turns before those, and group 3
+the ones after.
+
+| Field | `marks_for_rota` returns none unless it's |
+|-|-|
+| `serial` | 0 to 255 |
+| `first_group`, `groups` | 2 to 16 groups, all within 0 to 255 |
+| `off_at_once` | at least one, and not all |
+| `turn_seconds` | 1 to 3,600 |
+| `rounds` | 0 to 255, and at most 86,400 s in all. A round has a turn for each group |
+| `age_seconds` | less than the rota's length, or 0 |
+
+- The first turn pauses the first group and those after it, as many as are off at once. Each later
+  turn moves that along by one, and wraps. A group's consecutive turns make one pause.
+- A heater's own limits come first, so a pause can start late or be cut. The turns never shift.
+- **Repeat a rota with its current age,** for listeners that missed it or were restarted. The age
+  runs from the rota's start until the copy takes effect, one cycle after it ends. Start each copy a
+  multiple of 60 cycles after the first, and all listeners keep the same turns, to the cycle. The
+  command takes just 18 seconds, so a copy that directly follows another is 18 older.
+- **Change `serial` for each new rota.** It then replaces the old one, though a pause under way
+  keeps its end. One of 0 rounds cancels it.
+- A listener ignores a rota that leaves its group out, and goes on with the one that it has. So to
+  drop a group, cancel its rota first.
+- Orders work during a rota, but one that takes effect just as a turn's pause starts is refused.
+- Listeners from before rotas ignore them, and still need orders.
+
 ## Limits
 - **Times count cycles.** A pause of 10 minutes lasts 12 at 50 Hz, and a faulty sensor or a
   generator that slows to 34 Hz could make that 17 to 19. A fast wave could cut 10 minutes of
   heating to just over 7. Choose the maximum and the minimum with those margins.
 - **Only the last order obeyed is remembered,** and only until a restart. So A, B and then a late
   copy of A give three pauses, each after the minimum heating time.
+- **The same goes for rotas.** One with the last one's serial number changes nothing, whatever it
+  says, even after that one has ended. A late copy of an earlier rota replaces the current one.
+- **Listeners can drift apart on a dead line,** where each counts at the last frequency that it
+  measured. Ten minutes without power left them up to 4 s apart at 1,000 samples a second, and 0.3 s
+  at 48,000. A copy doesn't mend that, so send the rota with a new serial number after an outage.
 - **A new listener heats first,** since it may have been restarted in a pause. After a blackout that
   restarts them all, the village can't shed any heater for the minimum heating time.
 - **A checksum can't catch all damage.** Damage that neatly rewrites six or more bits can spell
@@ -69,7 +139,7 @@ bench/main.stet decodes a day of samples at 2,000 a second in about 0.2 s on a s
   that lasts, no command is read, and a pause can end in half its time.
 
 ## The code
-A mark lowers the first half of a cycle by 8%. A command takes 608 cycles, or about 10 seconds: a
+A mark lowers the first half of a cycle by 8%. An order takes 608 cycles, or about 10 seconds: a
 flag, and then 48 bits, highest first.
 
 | Part | Cycles, where M is a mark |
@@ -77,12 +147,19 @@ flag, and then 48 bits, highest first.
 | Flag | `M........M..........M........M..` |
 | 0 | `M...M...M...` |
 | 1 | `..M...M...M.` |
+| Key | `.M...M...M..` |
 
 The bits are the group (8), the serial number (8), the pause in seconds (16, and not 0) and a
 CRC-16/EN-13757 of those. Three of the flag's marks and one of each bit's are enough, with two
 exceptions. If the flag loses its last mark, the last bit needs two. And if the first bit loses its
 first mark, what's left may look like a later flag, and the command is dropped. A command survives
 up to four missed crossings in a row. A mark in any other place spoils it.
+
+A rota takes 1,080 cycles: 4 plain ones, the flag, 36 plain ones, the key, 36 more plain ones and
+then 80 bits. Those are the serial number (8), the first group (8), the number of groups less one
+(4), how many are off (4), the turn's length (12), the rounds (8), the age (20) and the same CRC.
+Three of the flag's marks, one of the key's and one of each bit's are always enough. It survives the
+same missed crossings, and a stray mark from its flag on spoils it.
 
 ## What's proved
 These hold for a `Listener` with any settings, from `new` through any samples given to `feed`. They
