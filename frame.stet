@@ -30,7 +30,9 @@ part proofs/frame, proofs/losses, proofs/sending
 import hint
 
 import ./order { Order, every_order_reads_back, from_word, to_word, word_bits }
-import ./rota { ValidRota, body_bits, checksum, checksum_bits, from_body, to_body }
+import ./rota {
+  ValidRota, body_bits, checksum, checksum_bits, every_rota_reads_back, from_body, to_body,
+}
 
 const flag_cycles = 32
 const bit_cycles = 12
@@ -74,6 +76,8 @@ pub fn marks_for(order: Order) -> [Bool; command_cycles] {
 
 // Returns whether each cycle of the rota's command is marked.
 pub fn marks_for_rota(rota: ValidRota) -> [Bool; rota_cycles] {
+  claim every at in 0..1080 { result[at] == is_sent_in_rota(to_body(rota), at) }
+
   body = to_body(rota)
   var marks = [false; rota_cycles]
   for at in 0..flag_cycles {
@@ -81,6 +85,8 @@ pub fn marks_for_rota(rota: ValidRota) -> [Bool; rota_cycles] {
   }
 
   for slot in 0..rota_slots {
+    invariant every done in 0..36 + 12 * slot { marks[done] == is_sent_in_rota(body, done) }
+
     pattern = slot_marks(body, slot)
     start = lead_cycles + flag_cycles + slot * bit_cycles
     for at in 0..bit_cycles {
@@ -95,6 +101,10 @@ type Slot = Int where 0 <= it < rota_slots
 
 // The marks in one slot after a rota's flag.
 fn slot_marks(body: u64, slot: Slot) -> u32 {
+  claim if slot >= 7 {
+    result == if slot_is_one(body, slot) { one_marks } else { zero_marks }
+  }
+
   if slot < preamble_slots {
     return if slot == key_slot { key_marks } else { 0 }
   }

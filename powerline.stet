@@ -143,6 +143,10 @@ pub const rota_cycles = frame.rota_cycles
 // limits that its fields give.
 pub fn marks_for_rota(rota: Rota) -> [Bool; rota_cycles]? {
   claim never panics
+  claim (result is not none) == rotas.is_within_limits(rota)
+  claim if result is some(marks) {
+    every at in 0..1080 { marks[at] == frame.is_sent_in_rota(rotas.to_body(rota), at) }
+  }
 
   frame.marks_for_rota(try rotas.ValidRota.of(rota))
 }

@@ -152,6 +152,10 @@ pub fn Reader.read_next(
   found = @push(is_marked)
   proof flag_is_spelled(@recent, marks, at + 1)
   proof last_bit_is_spelled(@recent, marks, at + 1)
+  spec cycles = since_flag(marks, at + 1) else 0
+  proof no_command_is_both(marks, at + 1 - cycles % 12, cycles / 12)
+  proof no_command_is_both(marks, at - (cycles - 1) % 12, (cycles - 1) / 12)
+  proof slot_is_spelled(@recent, marks, at + 1, old @word, cycles / 12 - 1)
   found
 }
 
@@ -167,6 +171,13 @@ spec fn spells_bit(marks: [Bool], end: Int, is_one: Bool) -> Bool {
 // The cycles before `end` spell the word's lowest bits, with the lowest last.
 spec fn spells_word(marks: [Bool], end: Int, word: u64, bits: Int) -> Bool {
   bits <= 48 and every bit in 0..bits { spells_bit(marks, end - 12 * bit, has_bit(word, bit)) }
+}
+
+// The cycles before `end` spell the first slots of the body's command.
+spec fn spells_slots(marks: [Bool], end: Int, body: u64, slots: Int) -> Bool {
+  every slot in 0..slots {
+    spells_slot(marks, end - 12 * (slots - 1 - slot), body, slot)
+  }
 }
 
 spec fn has_bit(word: u64, bit: Int) -> Bool { 0 <= bit < 64 and (word >> bit) & 1 == 1 }
@@ -194,6 +205,30 @@ proof fn last_bit_is_spelled(recent: u32, marks: [Bool], end: Int) {
         none
       }
   }
+}
+
+proof fn slot_is_spelled(recent: u32, marks: [Bool], end: Int, body: u64, slot: Int) {
+  require end <= marks.size, remembers(recent, marks, end)
+  claim (last_bit_marks(recent) == 0) == is_blank(marks, end)
+  claim if end >= 12 and 0 <= slot < 87 {
+    could_be(last_bit_marks(recent), slot_marks(body, slot)) == spells_slot(marks, end, body, slot)
+  }
+
+  last_bit_is_spelled(recent, marks, end)
+  prove (last_bit_marks(recent) == 0) == is_blank(marks, end)
+  prove could_be(last_bit_marks(recent), key_marks) == spells_key(marks, end)
+  if 7 <= slot < 87 {
+    prove slot_marks(body, slot) == if slot_is_one(body, slot) { one_marks } else { zero_marks }
+  }
+}
+
+// The first slot has marks in an order, and none in a rota.
+proof fn no_command_is_both(marks: [Bool], end: Int, slots: Int) {
+  claim slots <= 0
+    or spelled_word(marks, end, slots) is none
+    or spelled_body(marks, end, slots) is none
+
+  if slots > 1 { no_command_is_both(marks, end - 12, slots - 1) }
 }
 
 proof fn word_is_spelled(marks: [Bool], end: Int, bits: Int) {

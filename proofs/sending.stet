@@ -80,3 +80,128 @@ proof fn gap_is_survived(marks: [Bool], start: Int, order: Order, gap_start: Int
 
   enough_marks_are_read(marks, start, order)
 }
+
+// Whether a sender marks this cycle of the command for a rota's body.
+pub spec fn is_sent_in_rota(body: u64, at: Int) -> Bool {
+  if at < 120 { return at is 4 | 13 | 24 | 33 | 73 | 77 | 81 }
+  at % 4 == if slot_is_one(body, (at - 36) / 12) { 2 } else { 0 }
+}
+
+// A rota is read as surely as an order is.
+pub fn sent_rota_is_read(before: [Bool], rota: ValidRota, gap_start: u16, gap_size: u8) -> Bool {
+  require gap_size <= 8
+  claim result
+
+  var command = marks_for_rota(rota)
+  for at in 0..rota_cycles {
+    if 0 <= at - gap_start < gap_size { command[at] = false }
+  }
+
+  marks = before + command
+  proof rota_survives_gap(marks, before.size, rota, gap_start, gap_size)
+  command_at_end(marks) == :rota(rota)
+}
+
+// A rota is read from any three of its flag's marks, one of the key's and one of each bit's.
+pub proof fn enough_of_a_rota_is_read(marks: [Bool], start: Int, rota: ValidRota) {
+  require 0 <= start, start + 1080 <= marks.size
+  require spells_flag(marks, start + 36), spells_slots(marks, start + 1080, to_body(rota), 87)
+  claim command_ending(marks, start + 1080) == :rota(rota)
+
+  spec body = to_body(rota)
+  prove every at in 36..1080 {
+    if marks[start + at] { may_be_in_rota(at) }
+  } by {
+    prove spells_slot(marks, start + 1080 - 12 * (86 - (at - 36) / 12), body, (at - 36) / 12)
+  }
+
+  prove every at in 4..1080 {
+    if is_mark(marks, start + at) { may_be_in_rota(at) }
+  }
+
+  prove every late in 1..1045 { not spells_flag(marks, start + 36 + late) } by {
+    rota_has_one_flag(marks, start, late)
+  }
+
+  flag_is_the_last(marks, start + 36, 1044)
+  body_is_read(marks, start + 1080, body, 87)
+  every_rota_reads_back(rota)
+}
+
+// Whether any rota's command marks this cycle.
+spec fn may_be_in_rota(at: Int) -> Bool {
+  at is 4 | 13 | 24 | 33 | 73 | 77 | 81 or 120 <= at < 1080 and at % 2 == 0
+}
+
+proof fn rota_has_one_flag(marks: [Bool], start: Int, late: Int) {
+  require 1 <= late <= 1044
+  require every at in 4..1080 {
+    if is_mark(marks, start + at) { may_be_in_rota(at) }
+  }
+
+  claim not spells_flag(marks, start + 36 + late)
+}
+
+// The part of a body that a rota's first slots hold.
+spec fn body_so_far(body: u64, slots: Int) -> u64 {
+  if slots <= 7 { 0 } else if slots >= 71 { body } else { body >> (71 - slots) }
+}
+
+proof fn body_is_read(marks: [Bool], end: Int, body: u64, slots: Int) {
+  require 0 <= slots <= 87, spells_slots(marks, end, body, slots)
+  claim spelled_body(marks, end, slots) == body_so_far(body, slots)
+  decreases slots
+
+  if slots > 0 {
+    prove spells_slot(marks, end, body, slots - 1)
+    prove spells_slots(marks, end - 12, body, slots - 1)
+    body_is_read(marks, end - 12, body, slots - 1)
+    if 7 < slots <= 71 { body_grows(body, slots) }
+  }
+}
+
+proof fn body_grows(body: u64, slots: Int) {
+  require 7 < slots <= 71
+  claim body_so_far(body, slots)
+    == (body_so_far(body, slots - 1) <<% 1) | if slot_is_one(body, slots - 1) { 1 } else { 0 }
+}
+
+proof fn rota_survives_gap(
+  marks: [Bool],
+  start: Int,
+  rota: ValidRota,
+  gap_start: Int,
+  gap_size: Int,
+) {
+  require 0 <= start, start + 1080 <= marks.size, gap_size <= 8
+  require every at in 0..1080 {
+    marks[start + at]
+      == (is_sent_in_rota(to_body(rota), at) and not gap_start <= at < gap_start + gap_size)
+  }
+
+  claim command_ending(marks, start + 1080) == :rota(rota)
+
+  spec body = to_body(rota)
+  prove spells_flag(marks, start + 36)
+  prove every slot in 0..87 { spells_slot(marks, start + 48 + 12 * slot, body, slot) } by {
+    slot_survives_gap(marks, start, body, slot, gap_start, gap_size)
+  }
+
+  enough_of_a_rota_is_read(marks, start, rota)
+}
+
+proof fn slot_survives_gap(
+  marks: [Bool],
+  start: Int,
+  body: u64,
+  slot: Int,
+  gap_start: Int,
+  gap_size: Int,
+) {
+  require 0 <= start, start + 1080 <= marks.size, gap_size <= 8, 0 <= slot < 87
+  require every at in 0..1080 {
+    marks[start + at] == (is_sent_in_rota(body, at) and not gap_start <= at < gap_start + gap_size)
+  }
+
+  claim spells_slot(marks, start + 48 + 12 * slot, body, slot)
+}
