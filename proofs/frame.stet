@@ -125,6 +125,7 @@ pub spec fn Reader.has_read(self, marks: [Bool], end: Int) -> Bool {
 pub fn command_at_end(marks: [Bool]) -> Command? {
   claim result == command_ending(marks, marks.size)
   claim if result is some(:order(order)) { spells_word(marks, marks.size, to_word(order), 48) }
+  claim if result is some(:rota(rota)) { spells_slots(marks, marks.size, to_body(rota), 87) }
 
   var reader = Reader(), found: Command? = none
   for at, is_marked in marks {
@@ -135,6 +136,7 @@ pub fn command_at_end(marks: [Bool]) -> Command? {
   }
 
   proof word_is_spelled(marks, marks.size, 48)
+  proof rota_is_spelled(marks, marks.size)
   found
 }
 
@@ -238,6 +240,36 @@ proof fn word_is_spelled(marks: [Bool], end: Int, bits: Int) {
   if bits > 0 and spelled_word(marks, end - 12, bits - 1) is some(earlier) {
     word_is_spelled(marks, end - 12, bits - 1)
   }
+}
+
+proof fn rota_is_spelled(marks: [Bool], end: Int) {
+  claim if rota_ending(marks, end) is some(rota) { spells_slots(marks, end, to_body(rota), 87) }
+
+  if rota_ending(marks, end) is some(rota) { body_is_spelled(marks, end, 87, to_body(rota)) }
+}
+
+proof fn body_is_spelled(marks: [Bool], end: Int, slots: Int, body: u64) {
+  require 0 <= slots <= 87, spelled_body(marks, end, slots) == body_so_far(body, slots)
+  claim spells_slots(marks, end, body, slots)
+  decreases slots
+
+  if slots > 0 {
+    body_fits(marks, end - 12, slots - 1)
+    if 7 < slots <= 71 { body_grows(body, slots) }
+    prove spelled_body(marks, end - 12, slots - 1) == body_so_far(body, slots - 1)
+    prove spells_slot(marks, end, body, slots - 1)
+    body_is_spelled(marks, end - 12, slots - 1, body)
+  }
+}
+
+// No bit is shifted out of a body as it's read.
+proof fn body_fits(marks: [Bool], end: Int, slots: Int) {
+  require 0 <= slots
+  claim if slots < 71 and spelled_body(marks, end, slots) is some(body) {
+    body >> max(slots - 7, 0) == 0
+  }
+
+  if slots > 0 { body_fits(marks, end - 12, slots - 1) }
 }
 
 pub proof fn later_marks_change_nothing(reader: Reader, marks: [Bool], is_marked: Bool) {

@@ -1,78 +1,235 @@
 part of frame
 
 // A command that was sent, and the cycle at which it began.
-pub data Sent { start: Int, order: Order }
+pub data Sent { start: Int, command: Command }
 
-// Whatever commands are sent, with any gaps between them, and whichever of their marks are lost, an
-// order is only read at the end of its own command.
+// Whatever orders and rotas are sent, with any gaps between them, and whichever of their marks are
+// lost, each is only read at the end of its own command.
 pub proof fn lost_marks_spell_nothing_else(sent: [Sent], marks: [Bool], end: Int) {
-  require every one in sent {
-    every other in sent { one == other or (one.start - other.start).abs() >= 608 }
+  require is_made_of(marks, sent)
+  claim if command_ending(marks, end) is some(command) {
+    sent.has(Sent { start: end - cycles_of(command), command })
   }
 
-  require every at in 0..marks.size {
-    if marks[at] {
-      command_over(sent, at) is some(command)
-        and is_sent(to_word(command.order), at - command.start)
+  only_sent_orders_are_read(sent, marks, end)
+  only_sent_rotas_are_read(sent, marks, end)
+}
+
+// The commands don't overlap, and every mark is one of theirs.
+spec fn is_made_of(marks: [Bool], sent: [Sent]) -> Bool {
+  (every one in sent {
+    every other in sent {
+      one == other or end_of(one) <= other.start or end_of(other) <= one.start
     }
-  }
-
-  claim if order_ending(marks, end) is some(order) { sent.has(Sent { start: end - 608, order }) }
-
-  if order_ending(marks, end) is some(order) {
-    // Any command that overlaps these 608 cycles covers the first or the last of them.
-    spec start = end - 608
-    spec early = command_over(sent, start)?.start else start - 608
-    spec late = command_over(sent, end - 1)?.start else end
-    word_is_spelled(marks, end, 48)
-    flag_was_the_last(marks, end, 576)
-    if early != start {
-      prove every at in start..end {
-        if is_mark(marks, at) { may_be_sent(at - early) or may_be_sent(at - late) }
+  })
+    and every at in 0..marks.size {
+      if marks[at] {
+        command_over(sent, at) is some(over) and has_mark(over.command, at - over.start)
       }
-
-      no_command_is_out_of_place(marks, start, early, late, to_word(order))
     }
+}
 
-    if command_over(sent, start) is some(command) {
-      word_is_the_one_sent(marks, start, to_word(command.order), to_word(order))
-      every_order_reads_back(order)
-      every_order_reads_back(command.order)
-    }
+spec fn cycles_of(command: Command) -> Int {
+  if command is :rota(_) { 1080 } else { 608 }
+}
+
+spec fn end_of(sent: Sent) -> Int { sent.start + cycles_of(sent.command) }
+
+spec fn has_mark(command: Command, at: Int) -> Bool {
+  match command {
+    :order(order) => is_sent(to_word(order), at)
+    :rota(rota) => is_sent_in_rota(to_body(rota), at)
   }
 }
 
 // The command that was being sent at this cycle, if any.
 spec fn command_over(sent: [Sent], at: Int) -> Sent? {
-  sent.first_where(command => command.start <= at < command.start + 608)
+  sent.first_where(one => one.start <= at < end_of(one))
 }
 
-// Whether any order's command marks this cycle.
-spec fn may_be_sent(at: Int) -> Bool {
+// Where a command lies, and which kind it is.
+spec data Outline { start: Int, is_rota: Bool }
+
+spec fn outline_of(sent: Sent) -> Outline {
+  Outline { start: sent.start, is_rota: sent.command is :rota(_) }
+}
+
+spec fn Outline.end(self) -> Int {
+  @start + if @is_rota { 1080 } else { 608 }
+}
+
+// Whether any command with this outline marks the cycle.
+spec fn Outline.may_mark(self, cycle: Int) -> Bool {
+  at = cycle - @start
+  if @is_rota { return may_be_in_rota(at) }
   at == 0 or at == 9 or at == 20 or at == 29 or 32 <= at < 608 and at % 2 == 0
 }
 
-// The marks of two commands can't spell one that begins between their starts.
-proof fn no_command_is_out_of_place(marks: [Bool], start: Int, early: Int, late: Int, word: u64) {
-  require early < start < late, early + 608 <= late
-  require every at in start..start + 608 {
-    if is_mark(marks, at) { may_be_sent(at - early) or may_be_sent(at - late) }
+// Any command that overlaps 608 cycles covers the first or the last of them. Where there's none, an
+// order just outside them stands in.
+spec fn early_outline(sent: [Sent], start: Int) -> Outline {
+  over = command_over(sent, start) else return Outline { start: start - 608, is_rota: false }
+  outline_of(over)
+}
+
+spec fn late_outline(sent: [Sent], start: Int) -> Outline {
+  over = command_over(sent, start + 607) else return Outline { start: start + 608, is_rota: false }
+  outline_of(over)
+}
+
+spec fn are_all_from(marks: [Bool], start: Int, early: Outline, late: Outline) -> Bool {
+  early.start <= start
+    and (early == late or start < late.start and early.end() <= late.start)
+    and every at in start..start + 608 {
+      if is_mark(marks, at) { early.may_mark(at) or late.may_mark(at) }
+    }
+}
+
+proof fn two_commands_are_enough(sent: [Sent], marks: [Bool], start: Int) {
+  require is_made_of(marks, sent)
+  claim are_all_from(marks, start, early_outline(sent, start), late_outline(sent, start))
+
+  spec (early, late) = (early_outline(sent, start), late_outline(sent, start))
+  prove every at in start..start + 608 {
+    if is_mark(marks, at) { early.may_mark(at) or late.may_mark(at) }
+  } by {
+    if is_mark(marks, at) and command_over(sent, at) is some(over) {
+      prove outline_of(over).may_mark(at)
+      prove command_over(sent, start) == over or command_over(sent, start + 607) == over
+    }
+  }
+}
+
+// `order_ending` is also what listeners from before rotas were proved to read, so this covers them.
+pub proof fn only_sent_orders_are_read(sent: [Sent], marks: [Bool], end: Int) {
+  require is_made_of(marks, sent)
+  claim if order_ending(marks, end) is some(order) {
+    sent.has(Sent { start: end - 608, command: :order(order) })
   }
 
+  if order_ending(marks, end) is some(order) {
+    spec start = end - 608
+    spec (early, late) = (early_outline(sent, start), late_outline(sent, start))
+    word_is_spelled(marks, end, 48)
+    flag_was_the_last(marks, end, 576)
+    two_commands_are_enough(sent, marks, start)
+    if early.start != start or early.is_rota {
+      no_order_is_out_of_place(marks, start, early, late, to_word(order))
+    }
+
+    if command_over(sent, start) is some(over) and over.command is :order(sent_order) {
+      marks_are_its_own(sent, marks, over)
+      word_is_the_one_sent(marks, start, to_word(sent_order), to_word(order))
+      every_order_reads_back(order)
+      every_order_reads_back(sent_order)
+    }
+  }
+}
+
+proof fn marks_are_its_own(sent: [Sent], marks: [Bool], one: Sent) {
+  require is_made_of(marks, sent), sent.has(one)
+  claim every at in one.start..end_of(one) {
+    if is_mark(marks, at) { has_mark(one.command, at - one.start) }
+  }
+}
+
+// The marks of two commands can't spell an order anywhere but where one was sent.
+proof fn no_order_is_out_of_place(
+  marks: [Bool],
+  start: Int,
+  early: Outline,
+  late: Outline,
+  word: u64,
+) {
+  require are_all_from(marks, start, early, late), early.start != start or early.is_rota
   require spells_flag(marks, start + 32), not spells_flag(marks, start + 52)
   require spells_word(marks, start + 608, word, 48)
   claim order_ending(marks, start + 608) is none
 
-  // A flag has marks at both odd and even cycles, so it has to borrow from a real one. The bits are
-  // all at even cycles, which leaves two places for it.
+  // A flag has marks at both odd and even cycles, so it has to borrow from a real one.
+  flag_is_near_a_real_one(marks, start, early, late)
+
+  // That can't be a rota's, whose preamble would leave one of the first three bits blank.
   prove spells_bit(marks, start + 608 - 12 * 47, has_bit(word, 47))
-  prove start == early + 20 or start == late - 20
+  prove spells_bit(marks, start + 608 - 12 * 46, has_bit(word, 46))
+  prove spells_bit(marks, start + 608 - 12 * 45, has_bit(word, 45))
+  prove not early.is_rota and start <= early.start + 29
+    or not late.is_rota and late.start <= start + 29
+
+  // An order's bits are all at even cycles, which leaves two places for the flag.
+  prove start == early.start + 20 or start == late.start - 20
 
   // If it's early, its first bit completes the real flag, which starts the reader over.
-  prove start == early + 20
+  prove start == early.start + 20
 
   // If it's late, it lacks its last mark, and its last bit has only one.
   prove spells_bit(marks, start + 608, has_bit(word, 0))
+}
+
+proof fn flag_is_near_a_real_one(marks: [Bool], start: Int, early: Outline, late: Outline) {
+  require are_all_from(marks, start, early, late), spells_flag(marks, start + 32)
+  claim start <= early.start + (if early.is_rota { 4 } else { 29 })
+    or start < late.start <= start + 29
+}
+
+proof fn only_sent_rotas_are_read(sent: [Sent], marks: [Bool], end: Int) {
+  require is_made_of(marks, sent)
+  claim if rota_ending(marks, end) is some(rota) {
+    sent.has(Sent { start: end - 1080, command: :rota(rota) })
+  }
+
+  if rota_ending(marks, end) is some(rota) {
+    spec flag = end - 1076
+    rota_is_spelled(marks, end)
+    flag_was_the_last(marks, end, 1044)
+    two_commands_are_enough(sent, marks, flag)
+    prove spells_slot(marks, end - 12 * (86 - 3), to_body(rota), 3)
+    prove spells_slot(marks, end - 12 * (86 - 7), to_body(rota), 7)
+    no_rota_is_out_of_place(
+      marks,
+      flag,
+      early_outline(sent, flag),
+      late_outline(sent, flag),
+      slot_is_one(to_body(rota), 7),
+    )
+    if command_over(sent, flag) is some(over) and over.command is :rota(sent_rota) {
+      marks_are_its_own(sent, marks, over)
+      body_is_the_one_sent(marks, end - 1080, to_body(sent_rota), to_body(rota))
+      every_rota_reads_back(rota)
+      every_rota_reads_back(sent_rota)
+    }
+  }
+}
+
+// Near a real flag, only a rota has a key and a bit at cycles of unlike parity, in just one place.
+proof fn no_rota_is_out_of_place(
+  marks: [Bool],
+  flag: Int,
+  early: Outline,
+  late: Outline,
+  is_one: Bool,
+) {
+  require are_all_from(marks, flag, early, late)
+  require spells_flag(marks, flag + 32),
+    spells_key(marks, flag + 80),
+    spells_bit(marks, flag + 128, is_one)
+  claim early.is_rota and early.start == flag - 4
+
+  flag_is_near_a_real_one(marks, flag, early, late)
+  prove is_mark(marks, flag + 69) or is_mark(marks, flag + 73) or is_mark(marks, flag + 77)
+}
+
+proof fn body_is_the_one_sent(marks: [Bool], start: Int, sent: u64, read: u64) {
+  require spells_slots(marks, start + 1080, read, 87)
+  require every at in start..start + 1080 {
+    if is_mark(marks, at) { is_sent_in_rota(sent, at - start) }
+  }
+
+  claim read == sent
+
+  prove every bit in 0..64 { has_bit(read, bit) == has_bit(sent, bit) } by {
+    prove spells_slot(marks, start + 1080 - 12 * (86 - (70 - bit)), read, 70 - bit)
+  }
 }
 
 proof fn word_is_the_one_sent(marks: [Bool], start: Int, sent: u64, read: u64) {
