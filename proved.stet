@@ -6,9 +6,12 @@ import ./marks { MarkFinder }
 import ./order { Order }
 import ./power { PowerMeter }
 import ./powerline { Decision, Listener, Settings }
-import ./proofs/observer { Observer }
+import ./proofs/calendar { Calendar, turns_are_the_calendars }
+import ./proofs/observer { Observer, Seen }
+import ./rota { ValidRota }
+import ./turns { Turns }
 
-pub type Event = cycle(Bool) | heard(Order)
+pub type Event = cycle(Bool) | heard(Order) | heard_rota(ValidRota) | turn
 
 // Whatever is heard, the pipe is never left cold for too long, or warmed too briefly in between.
 pub fn pipe_is_kept_warm(policy: Policy, events: [Event]) -> Bool {
@@ -31,6 +34,8 @@ pub fn pipe_is_kept_warm(policy: Policy, events: [Event]) -> Bool {
         if not was_on { cycles_off += 1 } else if had_power { cycles_heated += 1 }
       }
       :heard(order) => heater.consider(order)
+      :heard_rota(rota) => heater.take_up(rota)
+      :turn => heater.take_turn()
     }
 
     if was_on and not heater.is_on {
@@ -44,7 +49,7 @@ pub fn pipe_is_kept_warm(policy: Policy, events: [Event]) -> Bool {
   true
 }
 
-// However many copies of an order are heard, and whenever, among any orders for other groups, the
+// However many copies of an order are heard, and whenever, among any commands for other groups, the
 // heater is off for no longer in all than the order asked.
 pub fn copies_add_nothing(policy: Policy, order: Order, events: [Event]) -> Bool {
   claim result
@@ -52,6 +57,7 @@ pub fn copies_add_nothing(policy: Policy, order: Order, events: [Event]) -> Bool
   asked = 60 * Int(order.pause_seconds)
   var heater = Heater(policy), cycles_off = 0
   for event in events {
+    invariant heater.policy() == policy and heater.turns == Turns()
     invariant if heater.last_obeyed != order { heater.is_on and cycles_off == 0 }
     invariant cycles_off + (if heater.is_on { 0 } else { Int(heater.cycles_left) }) <= asked
 
@@ -61,6 +67,12 @@ pub fn copies_add_nothing(policy: Policy, order: Order, events: [Event]) -> Bool
         heater.count_cycle(had_power)
       }
       :heard(other) => heater.consider(if other.group == policy.group { order } else { other })
+      :heard_rota(rota) => if not rota.first_group
+          <= policy.group
+          < rota.first_group + rota.groups {
+        heater.take_up(rota)
+      }
+      :turn => heater.take_turn()
     }
   }
 
@@ -237,17 +249,21 @@ pub fn every_pause_follows_real_heat(settings: Settings, samples: [i16]) -> Bool
   true
 }
 
-// Whatever the samples are, the relay goes off exactly when a command for its group ends, if that
-// isn't a copy of the last one obeyed and the heater has had its powered cycles. It then stays off
-// for exactly as many cycles as were ordered, up to the maximum.
+// Whatever the samples are, once the heater has had its powered cycles, the relay goes off exactly
+// when it's the group's turn, or failing that, when an order for its group ends that isn't a copy
+// of the last one obeyed. It then stays off until its turns end, or for exactly as many cycles as
+// were ordered, up to the maximum.
 pub fn relay_obeys_its_commands(settings: Settings, samples: [i16]) -> Bool {
   claim result
 
   shortest_heating = 60 * Int(settings.min_heating_seconds)
+  longest_pause = 60 * Int(settings.max_pause_seconds)
   var listener = Listener(settings), observer = Observer(settings), is_relay_on = true
   var pause_left = 0, cycles_heated = 0, last_obeyed: Order? = none
+  var calendar = Calendar { group: settings.group }
   for sample in samples {
     invariant is_set_to(listener, settings) and observer.is_in_step(listener)
+    invariant calendar.group == settings.group and calendar.is_in_step(listener.heater.turns)
     invariant is_relay_on == listener.is_heater_on() and last_obeyed == listener.heater.last_obeyed
     invariant if is_relay_on {
       pause_left == 0 and listener.heater.cycles_left == max(shortest_heating - cycles_heated, 0)
@@ -255,55 +271,153 @@ pub fn relay_obeys_its_commands(settings: Settings, samples: [i16]) -> Bool {
       cycles_heated == 0 and listener.heater.cycles_left == pause_left
     }
 
+    spec before = listener.heater
+    watched = watch(edit observer, listener, sample)
     is_relay_on = feed_one(edit listener, sample) else is_relay_on
-    if observer.push(sample) is some(seen) {
+    if watched is some(seen) {
+      spec earlier = calendar
+      calendar = calendar.after(seen)
+      proof cycle_goes_by_the_calendar(before, earlier, seen, calendar)
       if pause_left > 0 { pause_left -= 1 } else if seen.had_power { cycles_heated += 1 }
-      if seen.command is some(:order(order))
-          and order.group == settings.group
-          and last_obeyed != order
-          and cycles_heated >= shortest_heating {
-        pause_left = 60 * Int(min(order.pause_seconds, settings.max_pause_seconds))
-        (cycles_heated, last_obeyed) = (0, order)
+      if cycles_heated >= shortest_heating {
+        if calendar.is_turn() {
+          (pause_left, cycles_heated) = (min(calendar.cycles_to_pause(), longest_pause), 0)
+        } else if seen.command is some(:order(order))
+            and order.group == settings.group
+            and last_obeyed != order {
+          pause_left = min(60 * Int(order.pause_seconds), longest_pause)
+          (cycles_heated, last_obeyed) = (0, order)
+        }
       }
     }
 
+    prove is_relay_on == listener.is_heater_on()
+    prove listener.is_heater_on() == (pause_left == 0)
     if is_relay_on != (pause_left == 0) { return false }
   }
 
   true
 }
 
-// The relay is only ever off on account of good commands for its group, and for no longer in all
-// than they asked. A command that repeats the one before it for that group asks for nothing.
+// The relay is only ever off on account of good commands for its group. If it goes off in one of
+// its turns, it's on again by the end of its turns in that rota, whatever is heard meanwhile. Its
+// other pauses are no longer in all than orders asked. An order that repeats the one before it for
+// that group asks for nothing.
 pub fn relay_is_off_only_as_asked(settings: Settings, samples: [i16]) -> Bool {
   claim result
 
   var listener = Listener(settings), observer = Observer(settings), is_relay_on = true
   var cycles_allowed = 0, latest: Order? = none
+  var calendar = Calendar { group: settings.group }
+
+  // The rota as it was when the relay last went off, if that was in a turn, and the cycles since.
+  var paused_by: Calendar? = none, cycles_off = 0
   for sample in samples {
     invariant is_set_to(listener, settings) and observer.is_in_step(listener)
+    invariant calendar.group == settings.group and calendar.is_in_step(listener.heater.turns)
     invariant is_relay_on == listener.is_heater_on()
     invariant cycles_allowed
-      >= (if is_relay_on { 0 } else { Int(listener.heater.cycles_left) })
+      >= (if is_relay_on or paused_by is not none { 0 } else { Int(listener.heater.cycles_left) })
         + if latest is some(order) and listener.heater.last_obeyed != order {
           60 * order.pause_seconds
         } else {
           0
         }
 
-    if observer.push(sample) is some(seen) {
-      if not is_relay_on { cycles_allowed -= 1 }
+    invariant if not is_relay_on and paused_by is some(then) {
+      0 <= cycles_off and cycles_off + listener.heater.cycles_left <= then.cycles_to_pause()
+    }
+
+    spec before = listener.heater
+    watched = watch(edit observer, listener, sample)
+    decision = feed_one(edit listener, sample)
+    if watched is some(seen) {
+      spec earlier = calendar
+      calendar = calendar.after(seen)
+      proof cycle_goes_by_the_calendar(before, earlier, seen, calendar)
+      cycles_off += 1
+      if not is_relay_on and paused_by is none { cycles_allowed -= 1 }
       if seen.command is some(:order(order)) and order.group == settings.group and latest != order {
         cycles_allowed += 60 * Int(order.pause_seconds)
         latest = order
       }
     }
 
-    is_relay_on = feed_one(edit listener, sample) else is_relay_on
-    if not is_relay_on and cycles_allowed <= 0 { return false }
+    if decision == false {
+      (paused_by, cycles_off) = (if calendar.is_turn() { calendar } else { none }, 0)
+    }
+
+    is_relay_on = decision else is_relay_on
+    may_be_off = if paused_by is some(then) {
+      then.is_turn(later: cycles_off)
+    } else {
+      cycles_allowed > 0
+    }
+
+    if not is_relay_on and not may_be_off { return false }
   }
 
   true
+}
+
+// Shows the observer the sample that the listener is about to get.
+fn watch(edit observer: Observer, listener: Listener, sample: i16) -> Seen? {
+  proved require observer.is_in_step(listener)
+  claim observer.is_in_step(listener.step(sample))
+  claim listener.step(sample).heater
+    == if result is some(seen) { heater_after(listener.heater, seen) } else { listener.heater }
+
+  observer.push(sample)
+}
+
+// What a listener does to its heater at the end of a cycle.
+fn heater_after(heater: Heater, seen: Seen) -> Heater {
+  spec policy = heater.policy()
+  spec longest = 60 * policy.max_pause_seconds
+  spec state = (result.is_on, Int(result.cycles_left), result.last_obeyed)
+  claim result.policy() == policy
+  claim if not heater.is_on {
+    state
+      == if heater.cycles_left > 1 {
+        (false, heater.cycles_left - 1, heater.last_obeyed)
+      } else {
+        (true, 60 * policy.min_heating_seconds, heater.last_obeyed)
+      }
+  } else if heater.cycles_left > Int(seen.had_power) {
+    state == (true, heater.cycles_left - Int(seen.had_power), heater.last_obeyed)
+  } else if result.turns.cycles_to_pause() is some(cycles) {
+    state == (false, min(Int(cycles), longest), heater.last_obeyed)
+  } else if seen.command is some(:order(order))
+      and order.group == policy.group
+      and heater.last_obeyed != order {
+    state == (false, min(60 * order.pause_seconds, longest), order)
+  } else {
+    state == (true, 0, heater.last_obeyed)
+  }
+
+  var next = heater
+  next.count_cycle(seen.had_power)
+  if seen.command is some(:rota(rota)) { next.take_up(rota) }
+  next.take_turn()
+  if seen.command is some(:order(order)) { next.consider(order) }
+  next
+}
+
+proof fn cycle_goes_by_the_calendar(
+  heater: Heater,
+  calendar: Calendar,
+  seen: Seen,
+  next: Calendar,
+) {
+  require calendar.group == heater.policy().group, calendar.is_in_step(heater.turns)
+  require next == calendar.after(seen)
+
+  spec turns = heater_after(heater, seen).turns
+  claim next.group == calendar.group and next.is_in_step(turns)
+  claim next.cycles_to_pause() == (turns.cycles_to_pause() else 0)
+  claim next.is_turn() == (turns.cycles_to_pause() is not none)
+
+  turns_are_the_calendars(next, turns)
 }
 
 // The size of the cycle that this sample ends, if it counts as heating. Otherwise it's 0.

@@ -2,6 +2,8 @@
 
 must not panic
 
+part proofs/turns
+
 import ./order { Seconds, cycles_in, cycles_per_second }
 import ./rota { ValidRota }
 
