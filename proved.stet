@@ -262,6 +262,7 @@ pub fn relay_obeys_its_commands(settings: Settings, samples: [i16]) -> Bool {
   var pause_left = 0, cycles_heated = 0, last_obeyed: Order? = none
   var calendar = Calendar { group: settings.group }
   for sample in samples {
+    // The listener agrees with the observer about the line, and with the calendar about its turns.
     invariant is_set_to(listener, settings) and observer.is_in_step(listener)
     invariant calendar.group == settings.group and calendar.is_in_step(listener.heater.turns)
     invariant is_relay_on == listener.is_heater_on() and last_obeyed == listener.heater.last_obeyed
@@ -291,8 +292,6 @@ pub fn relay_obeys_its_commands(settings: Settings, samples: [i16]) -> Bool {
       }
     }
 
-    prove is_relay_on == listener.is_heater_on()
-    prove listener.is_heater_on() == (pause_left == 0)
     if is_relay_on != (pause_left == 0) { return false }
   }
 
@@ -313,6 +312,7 @@ pub fn relay_is_off_only_as_asked(settings: Settings, samples: [i16]) -> Bool {
   // The rota as it was when the relay last went off, if that was in a turn, and the cycles since.
   var paused_by: Calendar? = none, cycles_off = 0
   for sample in samples {
+    // The listener agrees with the observer about the line, and with the calendar about its turns.
     invariant is_set_to(listener, settings) and observer.is_in_step(listener)
     invariant calendar.group == settings.group and calendar.is_in_step(listener.heater.turns)
     invariant is_relay_on == listener.is_heater_on()

@@ -30,11 +30,7 @@ pub fn Calendar.cycles_to_pause(self) -> Int {
   claim result >= 0 and not @is_turn(result) and every later in 0..result { @is_turn(later) }
 
   var cycles = 0
-  while @is_turn(cycles) {
-    invariant cycles >= 0 and every later in 0..cycles { @is_turn(later) }
-
-    cycles += 1
-  }
+  while @is_turn(cycles) { cycles += 1 }
 
   cycles
 }

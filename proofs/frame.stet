@@ -156,7 +156,6 @@ pub fn Reader.read_next(
   proof last_bit_is_spelled(@recent, marks, at + 1)
   spec cycles = since_flag(marks, at + 1) else 0
   proof no_command_is_both(marks, at + 1 - cycles % 12, cycles / 12)
-  proof no_command_is_both(marks, at - (cycles - 1) % 12, (cycles - 1) / 12)
   proof slot_is_spelled(@recent, marks, at + 1, old @word, cycles / 12 - 1)
   found
 }
@@ -257,7 +256,6 @@ proof fn body_is_spelled(marks: [Bool], end: Int, slots: Int, body: u64) {
     body_fits(marks, end - 12, slots - 1)
     if 7 < slots <= 71 { body_grows(body, slots) }
     prove spelled_body(marks, end - 12, slots - 1) == body_so_far(body, slots - 1)
-    prove spells_slot(marks, end, body, slots - 1)
     body_is_spelled(marks, end - 12, slots - 1, body)
   }
 }

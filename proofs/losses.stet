@@ -92,11 +92,6 @@ proof fn two_commands_are_enough(sent: [Sent], marks: [Bool], start: Int) {
   spec (early, late) = (early_outline(sent, start), late_outline(sent, start))
   prove every at in start..start + 608 {
     if is_mark(marks, at) { early.may_mark(at) or late.may_mark(at) }
-  } by {
-    if is_mark(marks, at) and command_over(sent, at) is some(over) {
-      prove outline_of(over).may_mark(at)
-      prove command_over(sent, start) == over or command_over(sent, start + 607) == over
-    }
   }
 }
 
@@ -149,10 +144,9 @@ proof fn no_order_is_out_of_place(
   // A flag has marks at both odd and even cycles, so it has to borrow from a real one.
   flag_is_near_a_real_one(marks, start, early, late)
 
-  // That can't be a rota's, whose preamble would leave one of the first three bits blank.
+  // That can't be a rota's, which has too few marks near it to spell the first two bits.
   prove spells_bit(marks, start + 608 - 12 * 47, has_bit(word, 47))
   prove spells_bit(marks, start + 608 - 12 * 46, has_bit(word, 46))
-  prove spells_bit(marks, start + 608 - 12 * 45, has_bit(word, 45))
   prove not early.is_rota and start <= early.start + 29
     or not late.is_rota and late.start <= start + 29
 
@@ -183,8 +177,6 @@ proof fn only_sent_rotas_are_read(sent: [Sent], marks: [Bool], end: Int) {
     rota_is_spelled(marks, end)
     flag_was_the_last(marks, end, 1044)
     two_commands_are_enough(sent, marks, flag)
-    prove spells_slot(marks, end - 12 * (86 - 3), to_body(rota), 3)
-    prove spells_slot(marks, end - 12 * (86 - 7), to_body(rota), 7)
     no_rota_is_out_of_place(
       marks,
       flag,
@@ -196,7 +188,6 @@ proof fn only_sent_rotas_are_read(sent: [Sent], marks: [Bool], end: Int) {
       marks_are_its_own(sent, marks, over)
       body_is_the_one_sent(marks, end - 1080, to_body(sent_rota), to_body(rota))
       every_rota_reads_back(rota)
-      every_rota_reads_back(sent_rota)
     }
   }
 }
@@ -214,9 +205,6 @@ proof fn no_rota_is_out_of_place(
     spells_key(marks, flag + 80),
     spells_bit(marks, flag + 128, is_one)
   claim early.is_rota and early.start == flag - 4
-
-  flag_is_near_a_real_one(marks, flag, early, late)
-  prove is_mark(marks, flag + 69) or is_mark(marks, flag + 73) or is_mark(marks, flag + 77)
 }
 
 proof fn body_is_the_one_sent(marks: [Bool], start: Int, sent: u64, read: u64) {
@@ -227,9 +215,7 @@ proof fn body_is_the_one_sent(marks: [Bool], start: Int, sent: u64, read: u64) {
 
   claim read == sent
 
-  prove every bit in 0..64 { has_bit(read, bit) == has_bit(sent, bit) } by {
-    prove spells_slot(marks, start + 1080 - 12 * (86 - (70 - bit)), read, 70 - bit)
-  }
+  prove every bit in 0..64 { has_bit(read, bit) == has_bit(sent, bit) }
 }
 
 proof fn word_is_the_one_sent(marks: [Bool], start: Int, sent: u64, read: u64) {

@@ -115,14 +115,6 @@ pub proof fn enough_of_a_rota_is_read(marks: [Bool], start: Int, rota: ValidRota
     prove spells_slot(marks, start + 1080 - 12 * (86 - (at - 36) / 12), body, (at - 36) / 12)
   }
 
-  prove every at in 4..1080 {
-    if is_mark(marks, start + at) { may_be_in_rota(at) }
-  }
-
-  prove every late in 1..1045 { not spells_flag(marks, start + 36 + late) } by {
-    rota_has_one_flag(marks, start, late)
-  }
-
   flag_is_the_last(marks, start + 36, 1044)
   body_is_read(marks, start + 1080, body, 87)
   every_rota_reads_back(rota)
@@ -131,15 +123,6 @@ pub proof fn enough_of_a_rota_is_read(marks: [Bool], start: Int, rota: ValidRota
 // Whether any rota's command marks this cycle.
 spec fn may_be_in_rota(at: Int) -> Bool {
   at is 4 | 13 | 24 | 33 | 73 | 77 | 81 or 120 <= at < 1080 and at % 2 == 0
-}
-
-proof fn rota_has_one_flag(marks: [Bool], start: Int, late: Int) {
-  require 1 <= late <= 1044
-  require every at in 4..1080 {
-    if is_mark(marks, start + at) { may_be_in_rota(at) }
-  }
-
-  claim not spells_flag(marks, start + 36 + late)
 }
 
 // The part of a body that a rota's first slots hold.
@@ -153,8 +136,6 @@ proof fn body_is_read(marks: [Bool], end: Int, body: u64, slots: Int) {
   decreases slots
 
   if slots > 0 {
-    prove spells_slot(marks, end, body, slots - 1)
-    prove spells_slots(marks, end - 12, body, slots - 1)
     body_is_read(marks, end - 12, body, slots - 1)
     if 7 < slots <= 71 { body_grows(body, slots) }
   }
@@ -181,27 +162,5 @@ proof fn rota_survives_gap(
 
   claim command_ending(marks, start + 1080) == :rota(rota)
 
-  spec body = to_body(rota)
-  prove spells_flag(marks, start + 36)
-  prove every slot in 0..87 { spells_slot(marks, start + 48 + 12 * slot, body, slot) } by {
-    slot_survives_gap(marks, start, body, slot, gap_start, gap_size)
-  }
-
   enough_of_a_rota_is_read(marks, start, rota)
-}
-
-proof fn slot_survives_gap(
-  marks: [Bool],
-  start: Int,
-  body: u64,
-  slot: Int,
-  gap_start: Int,
-  gap_size: Int,
-) {
-  require 0 <= start, start + 1080 <= marks.size, gap_size <= 8, 0 <= slot < 87
-  require every at in 0..1080 {
-    marks[start + at] == (is_sent_in_rota(body, at) and not gap_start <= at < gap_start + gap_size)
-  }
-
-  claim spells_slot(marks, start + 48 + 12 * slot, body, slot)
 }

@@ -32,33 +32,25 @@ pub proof fn pause_fits_the_turns(turns: Turns, rota: ValidRota, group: u8, cycl
   claim every later in 0..cycles { is_in_turn(rota, group, cycle + later) }
   claim not is_in_turn(rota, group, cycle + cycles)
 
+  // The code counts turns back from the rota's end, which comes to the same as counting forward.
   spec (size, total) = (60 * rota.turn_seconds, rota.rounds * rota.groups)
   spec (turn, place) = (cycle / size, group - rota.first_group)
   spec to_go = (place - turn).floor_mod(rota.groups)
-  prove 60 * (rota.rounds * rota.groups * rota.turn_seconds) == total * size
-  turn_is_before(cycle, size, total)
   if turn < total {
     turns_count_back(cycle, size, total)
     rounds_end_alike(place - turn, rota.rounds, rota.groups)
     prove (turns.cycles_left - 1) / size == total - 1 - turn
-    prove (place + 1 + (total - 1 - turn)) % rota.groups == to_go
     if to_go < rota.off_at_once {
       spec last = min(turn + to_go + 1, total)
       prove cycle + cycles == last * size
       prove every later in 0..cycles { is_in_turn(rota, group, cycle + later) } by {
         turn_is_before(cycle + later, size, last)
-        turn_is_before(cycle + later, size, turn)
-        turn_is_before(cycle, size, turn)
         turns_move_along(place - turn, (cycle + later) / size - turn, rota.groups)
       }
 
       prove (last * size) / size == last
       turns_move_along(place - turn, to_go + 1, rota.groups)
-    } else {
-      prove cycles == 0
     }
-  } else {
-    prove cycles == 0
   }
 }
 
