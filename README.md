@@ -165,11 +165,15 @@ same missed crossings, and a stray mark from its flag on spoils it.
 These hold for a `Listener` with any settings, from `new` through any samples given to `feed`. They
 are about a relay that starts on and then follows its decisions, and are stated in proved.stet.
 - The size of the chunks makes no difference, to the decisions or to where they fall.
-- The heater goes off exactly when a good command for its group ends, if that isn't a copy of the
-  last one obeyed and the heater has had its minimum of powered cycles. It stays off for as many
-  cycles as were ordered, cut to the maximum, whatever is heard meanwhile.
-- It's never off for more cycles in all than good commands for its group asked. A copy adds nothing,
-  as long as no different order for its group comes between.
+- Once the heater has had its minimum of powered cycles, it goes off exactly when it's its group's
+  turn in the last rota taken up, or failing that, when a good order for its group ends that isn't a
+  copy of the last one obeyed. It stays off until its consecutive turns end, or for as many cycles
+  as were ordered, cut to the maximum, whatever is heard meanwhile.
+- A good rota is taken up just when it includes the group and has another serial number than the
+  last. Its turns are then counted in cycles from its age, with or without power.
+- A pause that starts in a turn lies wholly within the group's turns in that rota, so it never
+  outlasts the last round. The other pauses add up to no more cycles than good orders for its group
+  asked. A copy adds nothing, as long as no different order for its group comes between.
 - In real time, no pause lasts more than 1.86 times the maximum, even with a faulty sensor.
 - In real time, the heater is on for at least 72% of the minimum before each pause. Its samples then
   add up to at least the energy that a fifth of the usual power would give in that 72%.
@@ -177,14 +181,20 @@ are about a relay that starts on and then follows its decisions, and are stated 
   unless your closure does.
 
 These say what a good command, a mark and a powered cycle are.
-- A good command is a flag, and then 576 cycles that spell 48 bits with the right CRC, with a mark
+- A good order is a flag, and then 576 cycles that spell 48 bits with the right CRC, with a mark
   in every bit, none out of place and no later flag. It has the flag's last mark, or two of the last
   bit's.
+- A good rota is a flag, and then 1,044 cycles that spell the key and 80 bits with the right CRC,
+  with a mark in the key and in every bit, and none out of place. A sender could have sent those
+  bits.
 - `marks_for` spells the code above, and its marks are read whatever came before them, even if those
   of eight cycles in a row are lost. Three of the flag's marks and one of each bit's are also
   enough, if they include the flag's last and the first bit's first.
-- Lost marks alone never make another good command. If a line carries only whole commands, with any
-  gaps between them, an order is read only at the end of its own command.
+- The same goes for `marks_for_rota`, with any three of the flag's marks and one of the key's and
+  each bit's. No numbers make it panic.
+- Lost marks alone never make another good command. If a line carries only whole orders and rotas,
+  with any gaps between them, each is read only at the end of its own command. So a rota is never a
+  good order, which is all that listeners from before rotas were proved to read.
 - A *steady* cycle had crossings at both its ends, which the clock judged to be a period apart. A
   cycle is a mark just when it and its neighbors are steady, and it has 4% to 25% less energy than
   each, give or take rounding.
@@ -204,7 +214,10 @@ would meet them, by never turning the heater off.
   first. This rests on odds, and is tested with Gaussian noise of any loudness at 1,000 to 2,500
   samples a second. A steady hum with a fifth of the usual power would count.
 - That the CRC is CRC-16/EN-13757, with the fields in the order above, and catches any five flipped
-  bits, and any flips within 16 bits. The tests cover every such case of flips. No check can catch
-  all damage: about one in 65,536 wholly random words has a good CRC, and the limits on a pause
-  still hold if one does.
+  bits, and any flips within 16 bits, in an order or a rota. The tests cover every such case of
+  flips. No check can catch all damage: about one in 65,536 wholly random words has a good CRC, and
+  the limits on a pause still hold if one does.
+- That the limits on a rota are those in the table. Each is tested on both sides.
+- That the reader from before rotas, of which the tests keep a copy, ignores them and reads the same
+  orders as today's.
 - The size of the state.
