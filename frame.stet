@@ -27,8 +27,6 @@ must not panic
 
 part proofs/frame, proofs/losses, proofs/sending
 
-import hint
-
 import ./order { Order, every_order_reads_back, from_word, to_word, word_bits }
 import ./rota {
   ValidRota, body_bits, checksum, checksum_bits, every_rota_reads_back, from_body, to_body,
@@ -171,8 +169,6 @@ pub fn Reader.push(edit self, is_marked: Bool) -> Command? {
 fn Reader.end_rota_slot(edit self) -> ValidRota? {
   require @cycles_left < rota_slots * bit_cycles
 
-  // Inlining this would make `feed` too big to inline itself, and half as fast on small chunks.
-  hint.no_inline()
   slot = rota_slots - 1 - Int(@cycles_left) / bit_cycles
   if preamble_slots <= slot < preamble_slots + body_bits {
     if last_bit(@recent) is some(bit) { @word = (@word <<% 1) | bit } else { @cycles_left = 0 }

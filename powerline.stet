@@ -67,7 +67,9 @@ pub fn Listener.is_heater_on(self) -> Bool { @heater.is_on }
 // the samples are cut into chunks makes no difference.
 //
 // The samples are the listener's only clock, so go on feeding it when the line is dead.
-pub fn Listener.feed(edit self, samples: [i16], switch: fn(Decision)) {
+//
+// It's inline because a call would double the cost of a chunk of one sample.
+pub inline fn Listener.feed(edit self, samples: [i16], switch: fn(Decision)) {
   claim self == (old self).after(samples, samples.size)
 
   var used: Size = 0
