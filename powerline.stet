@@ -86,8 +86,8 @@ pub inline fn Listener.feed(edit self, samples: [i16], switch: fn(Decision)) {
 }
 
 // Reads samples until the heater changes, and returns how many that took. Returns none if it used
-// them all, and nothing changed.
-fn Listener.read_to_change(edit self, samples: [i16]) -> Size? {
+// them all, and nothing changed. Without `inline`, the clock's loop takes 8% more instructions.
+inline fn Listener.read_to_change(edit self, samples: [i16]) -> Size? {
   claim if result is some(count) { 1 <= count <= samples.size }
   claim self == (old self).after(samples, result else samples.size)
   claim (old self).changes(samples, result else samples.size)
