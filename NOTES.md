@@ -1,10 +1,9 @@
 # Notes
 
 ## Open questions
-- **Should a copy of a rota put a listener's clock right?** The ticket says that it changes nothing,
-  and it doesn't. But on a dead line each listener counts at the frequency that it last measured, so
-  ten minutes without power left them up to 4 s apart. Two groups can then be on together at each
-  handover, until the sender gives the rota a new serial number. README.md tells it to.
+- **May a catch-up end a pause early?** The ticket doesn't say what becomes of a pause under way,
+  and until now no command ended one early. But keeping its end would leave the heater off after its
+  turn, or after the last round, against rule 8. So the rota's own pause is cut to fit its turns.
 
 ## Rules that must always hold
 1. A damaged command never turns my heater off.
@@ -17,8 +16,12 @@
 6. A good command for my group is obeyed once the heater has had its time, even if the frequency
    drifts or a crossing is missed.
 7. The decoder uses integers and under 100 bytes, and no samples can crash it.
-8. A rota never has my heater off outside my group's turns in it, or after its last round.
+8. A rota never has my heater off outside my group's turns in it, or after its last round. After a
+   catch-up, those fall where the copy says.
 9. Orders' marks never change, and a listener from before rotas never reads a rota as an order.
+10. No copy ever moves a listener back in its rota, or restarts one that has ended.
+11. Listeners that were behind, and hear the same copy, agree on the turns from then on, to the
+    cycle.
 
 ## Other rules
 - An order that's refused isn't saved for later, but a later copy of it can still be obeyed.
@@ -30,18 +33,25 @@
   test. After an outage of half a second or more, the first 48 good cycles don't count. A few
   cycles of noise may count just after the line dies, or the listener starts.
 - A command takes effect one cycle after it ends, since a mark is judged by the cycle after it.
-- No command ends a pause early.
+- Only a catch-up ends a pause early, and only one that a turn of the same rota started. That pause
+  ends as soon as it's no longer the group's turn, or at its old end if that's sooner. An order's
+  pause keeps its end, and so does that of a rota that has been replaced.
 - A rota's first turn pauses its first group and those after it, as many as are off at once. Each
   later turn moves that along by one, and wraps. A round has as many turns as there are groups.
 - In any cycle of its turn when a heater is on and has had its minimum, it goes off until its
-  consecutive turns end, or for its maximum if that's sooner. Turns never shift, and they run on
-  through a dead line.
+  consecutive turns end, or for its maximum if that's sooner. Only a catch-up shifts the turns, and
+  they run on through a dead line.
 - A listener takes up a rota that includes its group, even while paused or owed heating. It ignores
   any other, and doesn't remember its serial number.
-- A rota with the serial number of the last one taken up changes nothing, whatever else it says, and
-  even after that one has ended. A restart forgets the rota. Orders' serial numbers are separate.
-- Any other rota replaces the old one from the cycle when it takes effect, so a turn of the old one
-  doesn't start in that cycle. One of 0 rounds cancels it. A pause under way keeps its end.
+- A copy of a rota says the same as the last one taken up, but for its age. If that's ahead of the
+  listener's count by a cycle or more, the listener catches up, by any amount and any number of
+  times. From the cycle when the copy takes effect, the turns and the rota's end fall where it says.
+  Skipped turns aren't made up, and landing in a turn is like joining the rota late.
+- Any other rota with the serial number of the last one taken up changes nothing, even after that
+  one has ended. A restart forgets the rota. Orders' serial numbers are separate.
+- A rota with another serial number replaces the old one from the cycle when it takes effect, so a
+  turn of the old one doesn't start in that cycle. One of 0 rounds cancels it. A pause under way
+  keeps its end.
 - An order that takes effect in the cycle when a rota's pause starts is refused.
 - A sender is refused a rota unless it has a serial number of 0 to 255, 2 to 16 groups within 0 to
   255, some but not all of them off, turns of 1 to 3,600 s, 0 to 255 rounds, a length of at most
