@@ -52,12 +52,56 @@ test "listeners that catch different copies keep the same turns" {
   expect early == following(Rota { ..three_groups, age_seconds: 30 }, 2)
 }
 
-test "a rota with the last one's serial changes nothing, even after that has ended" {
+test "a copy that's ahead by a cycle or more leaves a listener as if it had only heard that" {
+  copied = Rota { ..three_groups, age_seconds: 70 }
+  var turns = following(three_groups, 1)
+  turns.run(each(0, 100, 4199))
+  turns.take_up(copied, 1)
+  expect turns == following(copied, 1)
+}
+
+test "a copy that's level or behind changes nothing, even after the rota has ended" {
+  (cycles, age_seconds) =
+    each((0, 0), (100, 0), (4200, 70), (4201, 70), (7200, each(0, 70, 119)), (10_000, each(0, 70)))
+
+  var turns = following(three_groups, 1)
+  turns.run(cycles)
+  before = turns
+  turns.take_up(Rota { ..three_groups, age_seconds }, 1)
+  expect turns == before
+}
+
+test "a different rota with the last one's serial changes nothing, even after that has ended" {
+  other = each(
+    Rota { ..three_groups, first_group: 0 },
+    Rota { ..three_groups, groups: 2 },
+    Rota { ..three_groups, off_at_once: 2 },
+    Rota { ..three_groups, turn_seconds: 19 },
+    Rota { ..three_groups, rounds: each(1, 3) },
+  )
+
   var turns = following(three_groups, 1)
   turns.run(each(0, 100, 7200, 10_000))
   before = turns
-  turns.take_up(Rota { ..three_groups, age_seconds: each(0, 70), off_at_once: each(1, 2) }, 1)
+  length = other.rounds * other.groups * other.turn_seconds
+  turns.take_up(Rota { ..other, age_seconds: each(0, min(70, length - 1), length - 1) }, 1)
   expect turns == before
+}
+
+test "a listener catches up by any amount, and any number of times" (
+  seed: RotaSeed,
+  place: u8,
+  ages: List<u32>,
+) {
+  rota = seed.rota()
+  group = u8(rota.first_group + Int(place) % rota.groups)
+  var turns = following(rota, group), greatest = rota.age_seconds
+  for age in ages {
+    copied = RotaSeed { ..seed, age }.rota()
+    turns.take_up(copied, group)
+    greatest = max(greatest, copied.age_seconds)
+    expect turns == following(Rota { ..rota, age_seconds: greatest }, group)
+  }
 }
 
 test "a rota for other groups is ignored, and so is its serial" {

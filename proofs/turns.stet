@@ -15,13 +15,13 @@ pub fn is_in_turn(rota: ValidRota, group: u8, cycle: Int) -> Bool {
 pub spec fn Turns.is_following(self, rota: ValidRota, group: u8, cycle: Int) -> Bool {
   cycle >= 0
     and @cycles_left == max(60 * (rota.rounds * rota.groups * rota.turn_seconds) - cycle, 0)
-    and @plan is some(plan)
-    and plan.turn_seconds == rota.turn_seconds
-    and plan.serial == rota.serial
-    and plan.groups == rota.groups
-    and plan.off_at_once == rota.off_at_once
-    and plan.place == group - rota.first_group
-    and plan.place < plan.groups
+    and @plan.turn_seconds == rota.turn_seconds
+    and @plan.serial == u8(rota.serial)
+    and @plan.groups == rota.groups
+    and @plan.off_at_once == rota.off_at_once
+    and @plan.place == group - rota.first_group
+    and @plan.place < @plan.groups
+    and @plan.rounds == rota.rounds
 }
 
 // A pause covers only the group's turns, and goes on until they end.

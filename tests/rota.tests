@@ -54,14 +54,14 @@ fn line_with(rota: Rota, seconds: Int = 160) -> Line {
 }
 
 // Sends a command so that it takes effect at this second, which is one cycle after it ends.
-fn Line.send(edit self, command: [Bool], second: Int) {
-  end = warm_up + 60 * second - 1
+fn Line.send(edit self, command: [Bool], second: Int, cycles_early: Int = 0) {
+  end = warm_up + 60 * second - cycles_early - 1
   expect not @marks[end - command.size..end].has(true)
   @marks[end - command.size..end].copy_from(command)
 }
 
-fn Line.send_rota(edit self, rota: Rota, second: Int) {
-  @send(marks_for_rota(rota) else panic("the rota is within the limits"), second)
+fn Line.send_rota(edit self, rota: Rota, second: Int, cycles_early: Int = 0) {
+  @send(marks_for_rota(rota) else panic("the rota is within the limits"), second, cycles_early)
 }
 
 // Returns the samples of each cycle.
@@ -195,4 +195,109 @@ test "a restart forgets the rota, until a copy comes" {
   expect pause_cycles(line.wave()[warm_up..], usual).is_empty()
   line.send_rota(Rota { ..three_groups, age_seconds: 65 }, 65)
   expect pause_cycles(line.wave()[warm_up..], usual) == [(65 * 60 - warm_up, 80 * 60 - warm_up)]
+}
+
+// With this alone, group 1 is off from 0 and 180, group 2 from 60 and 240, and group 3 from 120 and
+// 300, for a minute each time.
+const minute_turns = Rota { ..three_groups, turn_seconds: 60 }
+
+// That rota, and then a copy for each pair of an age and the second when it takes effect.
+fn line_with_copies(copies: [(Int, Int)]) -> Line {
+  var line = line_with(minute_turns, 370)
+  for (age_seconds, second) in copies {
+    line.send_rota(Rota { ..minute_turns, age_seconds }, second)
+  }
+
+  line
+}
+
+test "a listener that catches up has the same turns as one that only heard the copy" {
+  var line = line_with_copies([(50, 30)])
+  if each(false, true) { line.marks[..warm_up].fill(false) }
+  wave = line.wave()
+  expect pauses(wave, 2) == [(40, 100), (220, 280)]
+  expect pauses(wave, 3) == [(100, 160), (280, 340)]
+}
+
+test "skipped turns aren't made up, and a turn is joined late" {
+  wave = line_with_copies([(130, 30)]).wave()
+  expect pauses(wave, 2) == [(140, 200)]
+  expect pauses(wave, 3) == [(30, 80), (200, 260)]
+}
+
+test "a listener catches up by a single cycle" {
+  var line = line_with_copies([])
+  line.send_rota(Rota { ..minute_turns, age_seconds: 30 }, 30, cycles_early: 1)
+  expect pause_cycles(line.wave(), Settings { ..usual, group: 2 })
+    == [(60 * 60 - 1, 120 * 60 - 1), (240 * 60 - 1, 300 * 60 - 1)]
+}
+
+test "copies that are level or behind change nothing, and don't restart the rota" {
+  var line = line_with(minute_turns, 770)
+  for (age_seconds, second) in [(30, 30), (20, 50), (0, 400)] {
+    line.send_rota(Rota { ..minute_turns, age_seconds }, second)
+  }
+
+  expect pauses(line.wave(), 2) == [(60, 120), (240, 300)]
+}
+
+test "a later copy is judged by the count that has caught up" {
+  (last_age, expected) = each((80, [(100, 160), (280, 340)]), (95, [(95, 155), (275, 335)]))
+  expect pauses(line_with_copies([(50, 30), (50, 50), (last_age, 70)]).wave(), 3) == expected
+}
+
+test "a rota with the same serial that differs in more than its age changes nothing" {
+  ahead = Rota { ..minute_turns, age_seconds: 50 }
+  other = each(
+    Rota { ..ahead, rounds: 1 },
+    Rota { ..ahead, rounds: 3 },
+    Rota { ..ahead, turn_seconds: 30 },
+    Rota { ..ahead, off_at_once: 2 },
+    Rota { ..ahead, groups: 4 },
+    Rota { ..ahead, first_group: 2 },
+  )
+
+  var line = line_with(minute_turns, 560)
+  line.send_rota(other, 30)
+  expect pauses(line.wave(), 2) == [(60, 120), (240, 300)]
+}
+
+test "after a generator runs down, a copy brings a listener level with one that was restarted" {
+  rota = Rota { ..three_groups, groups: 2, turn_seconds: 900, rounds: 1 }
+  var until_power = line_with(rota, 10).wave()
+  for cycle in 1..=55 {
+    var slowing = Generator(1920, 20_000, 60.0 - 10.0 * F64(cycle) / 55.0)
+    until_power.push(slowing.idle(1))
+  }
+
+  until_power.push(List.filled(600 * 1920, i16(0)))
+
+  // The power returns 50 s before the copy takes effect.
+  var line = Line { marks: List.filled(warm_up + 60 * 350, false) }
+  is_copy_sent = each(true, false)
+  if is_copy_sent { line.send_rota(Rota { ..rota, age_seconds: 661 }, 0) }
+  since_power = line.wave()[warm_up - 50 * 60..]
+
+  settings = Settings { ..usual, group: 2 }
+  var kept_going = Listener(settings)
+  for samples in until_power {
+    kept_going.feed(samples, _ => panic("it isn't its turn yet"))
+  }
+
+  if is_copy_sent {
+    expect first_cycle_off(kept_going, since_power) == (50 + 239) * 60
+    expect first_cycle_off(Listener(settings), since_power) == (50 + 239) * 60
+  } else {
+    expect first_cycle_off(kept_going, since_power) is some(cycle)
+      and 75 <= cycle / 60 - (50 + 239) <= 100
+  }
+}
+
+fn first_cycle_off(take listener: Listener, wave: [List<i16>]) -> Int? {
+  for at, samples in wave {
+    listener.feed(samples, _ => {})
+    if not listener.is_heater_on() { return at }
+  }
+
+  none
 }

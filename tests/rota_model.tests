@@ -20,6 +20,7 @@ data SmallRota {
 type Sending =
   | order(Few, Few, Short)
   | rota(SmallRota)
+  | again(u16)
   | damaged(SmallRota, u16)
   | wait(Short)
   | slip(Few)
@@ -40,6 +41,11 @@ fn SmallRota.rota(self) -> Rota {
   }
 }
 
+fn send_rota(edit marks: List<Bool>, edit heard: Map<Int, Heard>, rota: Rota) {
+  marks.extend(marks_for_rota(rota) else panic("a small rota is within the limits"))
+  heard[marks.size + 1] = :rota(rota)
+}
+
 // Whether the heater is on in each cycle, given the cycle in which each command takes effect.
 fn model(settings: Settings, heard: Map<Int, Heard>, cycles: Int) -> List<Bool> {
   group = Int(settings.group)
@@ -50,9 +56,13 @@ fn model(settings: Settings, heard: Map<Int, Heard>, cycles: Int) -> List<Bool> 
   var back_on = 1, states = List<Bool>()
   for now in 0..cycles {
     if heard.get(now) is some(:rota(rota))
-        and rota.first_group <= group < rota.first_group + rota.groups
-        and followed?.serial != rota.serial {
-      (followed, began) = (rota, now - 60 * rota.age_seconds)
+        and rota.first_group <= group < rota.first_group + rota.groups {
+      ageless = Rota { ..rota, age_seconds: 0 }
+      if followed?.serial != rota.serial {
+        (followed, began) = (ageless, now - 60 * rota.age_seconds)
+      } else if followed == ageless and 60 * rota.age_seconds > now - began {
+        began = now - 60 * rota.age_seconds
+      }
     }
 
     if now >= back_on + 60 * Int(settings.min_heating_seconds) {
@@ -79,7 +89,7 @@ test "a listener agrees with the model, on any mix of rotas, orders, copies and 
   max_pause_seconds: Short,
   min_heating_seconds: Short,
 ) {
-  var marks = List.filled(60, false), heard = Map<Int, Heard>()
+  var marks = List.filled(60, false), heard = Map<Int, Heard>(), last_sent: SmallRota? = none
   for sending in sendings {
     match sending {
       :order(group, serial, pause_seconds) => {
@@ -91,8 +101,11 @@ test "a listener agrees with the model, on any mix of rotas, orders, copies and 
         heard[marks.size + 1] = :order(order)
       }
       :rota(small) => {
-        marks.extend(marks_for_rota(small.rota()) else panic("a small rota is within the limits"))
-        heard[marks.size + 1] = :rota(small.rota())
+        send_rota(edit marks, edit heard, small.rota())
+        last_sent = small
+      }
+      :again(age) => if last_sent is some(small) {
+        send_rota(edit marks, edit heard, SmallRota { ..small, age }.rota())
       }
       :damaged(small, place) => {
         var command = marks_for_rota(small.rota()) else panic("a small rota is within the limits")
