@@ -17,7 +17,7 @@ fn warm_heater() -> Heater {
 // Runs until the heater is on, and returns how many cycles that took.
 fn Heater.finish_pause(edit self, had_power: Bool = true) -> Int {
   var cycles = 0
-  while not @is_on {
+  while not @is_on() {
     @count_cycle(had_power)
     cycles += 1
   }
@@ -36,7 +36,7 @@ test "the longest pause and heating time are counted in full" {
   var heater = Heater(Policy { group: 3, max_pause_seconds: 65_535, min_heating_seconds: 65_535 })
   heater.run(3_932_099)
   heater.consider(order_for(3, 1, 65_535))
-  expect heater.is_on
+  expect heater.is_on()
   heater.run(1)
   heater.consider(order_for(3, 1, 65_535))
   expect heater.finish_pause() == 3_932_100
@@ -45,7 +45,7 @@ test "the longest pause and heating time are counted in full" {
 test "an order for another group is ignored" {
   var heater = warm_heater()
   heater.consider(order_for(each(0, 2, 4, 255), 1, 5))
-  expect heater.is_on
+  expect heater.is_on()
 }
 
 test "the minimum heating time comes first after a start, and after each pause" {
@@ -53,11 +53,11 @@ test "the minimum heating time comes first after a start, and after each pause" 
   for serial in [u8(1), 2] {
     heater.run(239)
     heater.consider(order_for(3, serial, 5))
-    expect heater.is_on
+    expect heater.is_on()
 
     // The order wasn't obeyed, so its next copy can be.
     heater.run(1)
-    expect heater.is_on
+    expect heater.is_on()
     heater.consider(order_for(3, serial, 5))
     expect heater.finish_pause() == 300
   }
@@ -68,7 +68,7 @@ test "an outage doesn't count as heating" {
   heater.run(1000, had_power: false)
   heater.run(239)
   heater.consider(order_for(3, 1, 5))
-  expect heater.is_on
+  expect heater.is_on()
 }
 
 test "neither a copy nor a new order extends a pause" {
@@ -85,5 +85,5 @@ test "a late copy doesn't start the pause again, even after other groups' orders
   heater.run(10_000)
   heater.consider(order_for(4, 2, 5))
   heater.consider(order_for(3, 1, 5))
-  expect heater.is_on
+  expect heater.is_on()
 }

@@ -61,7 +61,7 @@ pub fn Listener.new(settings: Settings) -> Listener {
   }
 }
 
-pub fn Listener.is_heater_on(self) -> Bool { @heater.is_on }
+pub fn Listener.is_heater_on(self) -> Bool { @heater.is_on() }
 
 // Reads the next chunk of samples, and calls `switch` each time that the heater should change. How
 // the samples are cut into chunks makes no difference.
@@ -79,7 +79,7 @@ pub inline fn Listener.feed(edit self, samples: [i16], switch: fn(Decision)) {
 
     proof runs_join(old self, samples, used, count)
     used += count
-    switch(Decision { at: used - 1, is_on: @heater.is_on })
+    switch(Decision { at: used - 1, is_on: @heater.is_on() })
   }
 
   proof runs_join(old self, samples, used, samples.size - used)
@@ -91,18 +91,18 @@ inline fn Listener.read_to_change(edit self, samples: [i16]) -> Size? {
   claim if result is some(count) { 1 <= count <= samples.size }
   claim self == (old self).after(samples, result else samples.size)
   claim (old self).changes(samples, result else samples.size)
-    == if result is some(count) { [Decision { at: count - 1, is_on: @heater.is_on }] } else { [] }
-  claim (result is none) == (@heater.is_on == old @heater.is_on)
+    == if result is some(count) { [Decision { at: count - 1, is_on: @heater.is_on() }] } else { [] }
+  claim (result is none) == (@heater.is_on() == old @heater.is_on())
 
-  was_on = @heater.is_on
+  was_on = @heater.is_on()
   var used: Size = 0
-  while @heater.is_on == was_on {
+  while @heater.is_on() == was_on {
     invariant used <= samples.size and self == (old self).after(samples, used)
-    invariant if @heater.is_on == was_on {
+    invariant if @heater.is_on() == was_on {
       (old self).changes(samples, used) == []
     } else {
       used >= 1
-        and (old self).changes(samples, used) == [Decision { at: used - 1, is_on: @heater.is_on }]
+        and (old self).changes(samples, used) == [Decision { at: used - 1, is_on: @heater.is_on() }]
     }
 
     tick = @clock.scan(samples[used..]) else {

@@ -21,13 +21,13 @@ pub fn pipe_is_kept_warm(policy: Policy, events: [Event]) -> Bool {
   shortest_heating = 60 * Int(policy.min_heating_seconds)
   var heater = Heater(policy), cycles_off = 0, cycles_heated = 0
   for event in events {
-    invariant if heater.is_on {
+    invariant if heater.is_on() {
       cycles_heated + heater.cycles_left >= shortest_heating
     } else {
       cycles_off + heater.cycles_left <= longest_pause
     }
 
-    was_on = heater.is_on
+    was_on = heater.is_on()
     match event {
       :cycle(had_power) => {
         heater.count_cycle(had_power)
@@ -38,12 +38,12 @@ pub fn pipe_is_kept_warm(policy: Policy, events: [Event]) -> Bool {
       :turn => heater.take_turn()
     }
 
-    if was_on and not heater.is_on {
+    if was_on and not heater.is_on() {
       if cycles_heated < shortest_heating { return false }
       (cycles_off, cycles_heated) = (0, 0)
     }
 
-    if not heater.is_on and cycles_off >= longest_pause { return false }
+    if not heater.is_on() and cycles_off >= longest_pause { return false }
   }
 
   true
@@ -58,12 +58,12 @@ pub fn copies_add_nothing(policy: Policy, order: Order, events: [Event]) -> Bool
   var heater = Heater(policy), cycles_off = 0
   for event in events {
     invariant heater.policy() == policy and heater.turns == Turns()
-    invariant if heater.last_obeyed != order { heater.is_on and cycles_off == 0 }
-    invariant cycles_off + (if heater.is_on { 0 } else { Int(heater.cycles_left) }) <= asked
+    invariant if heater.last_obeyed != order { heater.is_on() and cycles_off == 0 }
+    invariant cycles_off + (if heater.is_on() { 0 } else { Int(heater.cycles_left) }) <= asked
 
     match event {
       :cycle(had_power) => {
-        if not heater.is_on { cycles_off += 1 }
+        if not heater.is_on() { cycles_off += 1 }
         heater.count_cycle(had_power)
       }
       :heard(other) => heater.consider(if other.group == policy.group { order } else { other })
@@ -374,9 +374,9 @@ fn watch(edit observer: Observer, listener: Listener, sample: i16) -> Seen? {
 fn heater_after(heater: Heater, seen: Seen) -> Heater {
   spec policy = heater.policy()
   spec longest = 60 * policy.max_pause_seconds
-  spec state = (result.is_on, Int(result.cycles_left), result.last_obeyed)
+  spec state = (result.is_on(), Int(result.cycles_left), result.last_obeyed)
   claim result.policy() == policy
-  claim if not heater.is_on {
+  claim if not heater.is_on() {
     state
       == if heater.cycles_left > 1 {
         (false, heater.cycles_left - 1, heater.last_obeyed)

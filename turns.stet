@@ -39,11 +39,13 @@ pub fn Turns.count_cycle(edit self) {
   if @cycles_left > 0 { @cycles_left -= 1 }
 }
 
+pub type Uptake = ignored | replaced | caught_up
+
 // Follows the rota from now on, unless it leaves the group out or has the last one's serial number.
 // A copy of the last one can still move the count forward, but never back, since it may be old.
-pub fn Turns.take_up(edit self, rota: ValidRota, group: u8) {
+pub fn Turns.take_up(edit self, rota: ValidRota, group: u8) -> Uptake {
   place = Int(group) - rota.first_group
-  if place < 0 or place >= rota.groups { return }
+  if place < 0 or place >= rota.groups { return :ignored }
   cycles_left =
     u32((rota.rounds * rota.groups * rota.turn_seconds - rota.age_seconds) * cycles_per_second)
   plan = Plan {
@@ -57,8 +59,12 @@ pub fn Turns.take_up(edit self, rota: ValidRota, group: u8) {
 
   if plan.serial != @plan.serial {
     (@cycles_left, @plan) = (cycles_left, plan)
+    :replaced
   } else if plan == @plan and cycles_left < @cycles_left {
     @cycles_left = cycles_left
+    :caught_up
+  } else {
+    :ignored
   }
 }
 

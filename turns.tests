@@ -3,7 +3,7 @@ import ./rota { Rota }
 
 fn following(rota: Rota, group: u8) -> Turns {
   var turns = Turns()
-  turns.take_up(rota, group)
+  _ = turns.take_up(rota, group)
   turns
 }
 
@@ -56,7 +56,7 @@ test "a copy that's ahead by a cycle or more leaves a listener as if it had only
   copied = Rota { ..three_groups, age_seconds: 70 }
   var turns = following(three_groups, 1)
   turns.run(each(0, 100, 4199))
-  turns.take_up(copied, 1)
+  _ = turns.take_up(copied, 1)
   expect turns == following(copied, 1)
 }
 
@@ -67,7 +67,7 @@ test "a copy that's level or behind changes nothing, even after the rota has end
   var turns = following(three_groups, 1)
   turns.run(cycles)
   before = turns
-  turns.take_up(Rota { ..three_groups, age_seconds }, 1)
+  _ = turns.take_up(Rota { ..three_groups, age_seconds }, 1)
   expect turns == before
 }
 
@@ -84,7 +84,7 @@ test "a different rota with the last one's serial changes nothing, even after th
   turns.run(each(0, 100, 7200, 10_000))
   before = turns
   length = other.rounds * other.groups * other.turn_seconds
-  turns.take_up(Rota { ..other, age_seconds: each(0, min(70, length - 1), length - 1) }, 1)
+  _ = turns.take_up(Rota { ..other, age_seconds: each(0, min(70, length - 1), length - 1) }, 1)
   expect turns == before
 }
 
@@ -98,7 +98,7 @@ test "a listener catches up by any amount, and any number of times" (
   var turns = following(rota, group), greatest = rota.age_seconds
   for age in ages {
     copied = RotaSeed { ..seed, age }.rota()
-    turns.take_up(copied, group)
+    _ = turns.take_up(copied, group)
     greatest = max(greatest, copied.age_seconds)
     expect turns == following(Rota { ..rota, age_seconds: greatest }, group)
   }
@@ -106,18 +106,18 @@ test "a listener catches up by any amount, and any number of times" (
 
 test "a rota for other groups is ignored, and so is its serial" {
   var turns = following(three_groups, 3)
-  turns.take_up(Rota { ..three_groups, serial: 2, first_group: each(0, 4) }, 3)
+  _ = turns.take_up(Rota { ..three_groups, serial: 2, first_group: each(0, 4) }, 3)
   expect turns == following(three_groups, 3)
-  turns.take_up(Rota { ..three_groups, serial: 2, first_group: 3 }, 3)
+  _ = turns.take_up(Rota { ..three_groups, serial: 2, first_group: 3 }, 3)
   expect turns.cycles_to_pause() == 1200
 }
 
 test "any other rota replaces the old one, and one of no rounds cancels it" {
   var turns = following(Rota { ..three_groups, serial: 0 }, 1)
   expect turns.cycles_to_pause() == 1200
-  turns.take_up(Rota { ..three_groups, serial: 255, turn_seconds: 7 }, 1)
+  _ = turns.take_up(Rota { ..three_groups, serial: 255, turn_seconds: 7 }, 1)
   expect turns.cycles_to_pause() == 420
-  turns.take_up(Rota { ..three_groups, serial: 0, rounds: 0 }, 1)
+  _ = turns.take_up(Rota { ..three_groups, serial: 0, rounds: 0 }, 1)
   for _ in 0..7200 {
     expect turns.cycles_to_pause() is none
     turns.count_cycle()

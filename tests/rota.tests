@@ -301,3 +301,48 @@ fn first_cycle_off(take listener: Listener, wave: [List<i16>]) -> Int? {
 
   none
 }
+
+test "a catch-up brings the end of a turn's pause forward, so that the handover is still exact" {
+  wave = line_with_copies([(50, 30)]).wave()
+  expect pauses(wave, 1) == [(0, 40), (160, 220)]
+  expect pauses(wave, 2)[0].0 == 40
+}
+
+test "a catch-up past the turn ends its pause at once, and the minimum heating time follows" {
+  (age, expected) = each(
+    (60, [(0, 30), (150, 210)]),
+    (130, [(0, 30), (80, 140)]),
+    (175, [(0, 30), (40, 95)]),
+    (359, [(0, 30)]),
+  )
+
+  expect pauses(line_with_copies([(age, 30)]).wave(), 1) == expected
+}
+
+test "a catch-up into a later turn doesn't extend a pause, nor let it outlast that turn" {
+  (age, expected) = each((180, [(0, 60), (70, 90)]), (230, [(0, 40)]))
+  expect pauses(line_with_copies([(age, 30)]).wave(), 1) == expected
+}
+
+test "a catch-up doesn't extend a pause that was cut to the maximum" {
+  expect pauses(line_with_copies([(25, 20)]).wave(), 1, Settings { ..usual, max_pause_seconds: 30 })
+    == [(0, 30), (40, 55), (175, 205), (215, 235)]
+}
+
+test "a pause doesn't outlast the last round, when a catch-up brings that forward" {
+  expect pauses(line_with_copies([(359, 320)]).wave(), 3) == [(120, 180), (300, 321)]
+}
+
+test "an order's pause keeps its end through a catch-up" {
+  var line = line_with_copies([(70, 40)])
+  line.send(marks_for(Order { group: 3, serial: 1, pause_seconds: 50 }), 15)
+  expect pauses(line.wave(), 3) == [(15, 65), (90, 150), (270, 330)]
+}
+
+test "a replaced rota's pause keeps its end when a listener catches up with the new one" {
+  newer = Rota { ..minute_turns, serial: 2, rounds: 1, age_seconds: 70 }
+  var line = line_with(minute_turns)
+  line.send_rota(newer, 20)
+  line.send_rota(Rota { ..newer, age_seconds: 100 }, 40)
+  expect pauses(line.wave(), 1) == [(0, 60)]
+}

@@ -53,21 +53,30 @@ fn model(settings: Settings, heard: Map<Int, Heard>, cycles: Int) -> List<Bool> 
   var followed: Rota? = none, began = 0, last_obeyed: Order? = none
 
   // The clock's first whole cycle is the wave's second.
-  var back_on = 1, states = List<Bool>()
+  var back_on = 1, is_rotas_pause = false, states = List<Bool>()
   for now in 0..cycles {
     if heard.get(now) is some(:rota(rota))
         and rota.first_group <= group < rota.first_group + rota.groups {
       ageless = Rota { ..rota, age_seconds: 0 }
       if followed?.serial != rota.serial {
-        (followed, began) = (ageless, now - 60 * rota.age_seconds)
+        (followed, began, is_rotas_pause) = (ageless, now - 60 * rota.age_seconds, false)
       } else if followed == ageless and 60 * rota.age_seconds > now - began {
         began = now - 60 * rota.age_seconds
       }
     }
 
+    // A rota's own pause lasts only as long as it's the group's turn.
+    if now < back_on
+        and is_rotas_pause
+        and followed is some(rota)
+        and not is_turn(rota, group, (now - began) / 60) {
+      back_on = now
+    }
+
     if now >= back_on + 60 * Int(settings.min_heating_seconds) {
       var end = now
       while followed is some(rota) and is_turn(rota, group, (end - began) / 60) { end += 1 }
+      is_rotas_pause = end > now
       if end == now
           and heard.get(now) is some(:order(order))
           and order.group == group
