@@ -1,7 +1,7 @@
 // Rules about whole runs, which users can't import. Each function drives the real code, keeps its
 // own account of what happened, and is proved never to see the rule broken.
 import ./cycles { Cycle, CycleClock, Peak, SampleRate }
-import ./heater { Heater, Policy }
+import ./heater { Heater, Policy, State }
 import ./marks { MarkFinder }
 import ./order { Order }
 import ./power { PowerMeter }
@@ -9,7 +9,7 @@ import ./powerline { Decision, Listener, Settings }
 import ./proofs/calendar { Calendar, turns_are_the_calendars }
 import ./proofs/observer { Observer, Seen }
 import ./rota { ValidRota }
-import ./turns { Turns }
+import ./turns { Turns, Uptake }
 
 pub type Event = cycle(Bool) | heard(Order) | heard_rota(ValidRota) | turn
 
@@ -252,7 +252,8 @@ pub fn every_pause_follows_real_heat(settings: Settings, samples: [i16]) -> Bool
 // Whatever the samples are, once the heater has had its powered cycles, the relay goes off exactly
 // when it's the group's turn, or failing that, when an order for its group ends that isn't a copy
 // of the last one obeyed. It then stays off until its turns end, or for exactly as many cycles as
-// were ordered, up to the maximum.
+// were ordered, up to the maximum. Catching up with its rota can bring the end of a turn's pause
+// forward, to where its turns now end, and nothing else moves the end of a pause.
 pub fn relay_obeys_its_commands(settings: Settings, samples: [i16]) -> Bool {
   claim result
 
@@ -260,7 +261,7 @@ pub fn relay_obeys_its_commands(settings: Settings, samples: [i16]) -> Bool {
   longest_pause = 60 * Int(settings.max_pause_seconds)
   var listener = Listener(settings), observer = Observer(settings), is_relay_on = true
   var pause_left = 0, cycles_heated = 0, last_obeyed: Order? = none
-  var calendar = Calendar { group: settings.group }
+  var calendar = Calendar { group: settings.group }, is_rotas_pause = false
   for sample in samples {
     // The listener agrees with the observer about the line, and with the calendar about its turns.
     invariant is_set_to(listener, settings) and observer.is_in_step(listener)
@@ -272,17 +273,24 @@ pub fn relay_obeys_its_commands(settings: Settings, samples: [i16]) -> Bool {
       cycles_heated == 0 and listener.heater.cycles_left == pause_left
     }
 
+    invariant is_rotas_pause == (listener.heater.state == :off_for_turn)
+    invariant if is_rotas_pause { pause_left <= calendar.cycles_to_pause() }
+
     spec before = listener.heater
     watched = watch(edit observer, listener, sample)
     is_relay_on = feed_one(edit listener, sample) else is_relay_on
     if watched is some(seen) {
       spec earlier = calendar
+      if calendar.is_replaced(seen) { is_rotas_pause = false }
       calendar = calendar.after(seen)
       proof cycle_goes_by_the_calendar(before, earlier, seen, calendar)
       if pause_left > 0 { pause_left -= 1 } else if seen.had_power { cycles_heated += 1 }
+      if is_rotas_pause { pause_left = min(pause_left, calendar.cycles_to_pause()) }
+      if pause_left == 0 { is_rotas_pause = false }
       if cycles_heated >= shortest_heating {
         if calendar.is_turn() {
           (pause_left, cycles_heated) = (min(calendar.cycles_to_pause(), longest_pause), 0)
+          is_rotas_pause = true
         } else if seen.command is some(:order(order))
             and order.group == settings.group
             and last_obeyed != order {
@@ -299,7 +307,8 @@ pub fn relay_obeys_its_commands(settings: Settings, samples: [i16]) -> Bool {
 }
 
 // The relay is only ever off on account of good commands for its group. If it goes off in one of
-// its turns, it's on again by the end of its turns in that rota, whatever is heard meanwhile. Its
+// its turns, it's on again by the end of its turns in that rota, whatever is heard meanwhile. Until
+// that rota is replaced, the pause also stays within the turns as any catch-up has moved them. Its
 // other pauses are no longer in all than orders asked. An order that repeats the one before it for
 // that group asks for nothing.
 pub fn relay_is_off_only_as_asked(settings: Settings, samples: [i16]) -> Bool {
@@ -310,7 +319,7 @@ pub fn relay_is_off_only_as_asked(settings: Settings, samples: [i16]) -> Bool {
   var calendar = Calendar { group: settings.group }
 
   // The rota as it was when the relay last went off, if that was in a turn, and the cycles since.
-  var paused_by: Calendar? = none, cycles_off = 0
+  var paused_by: Calendar? = none, cycles_off = 0, is_replaced = false
   for sample in samples {
     // The listener agrees with the observer about the line, and with the calendar about its turns.
     invariant is_set_to(listener, settings) and observer.is_in_step(listener)
@@ -328,11 +337,18 @@ pub fn relay_is_off_only_as_asked(settings: Settings, samples: [i16]) -> Bool {
       0 <= cycles_off and cycles_off + listener.heater.cycles_left <= then.cycles_to_pause()
     }
 
+    invariant (listener.heater.state == :off_for_turn)
+      == (not is_relay_on and paused_by is not none and not is_replaced)
+    invariant if listener.heater.state == :off_for_turn {
+      listener.heater.cycles_left <= calendar.cycles_to_pause()
+    }
+
     spec before = listener.heater
     watched = watch(edit observer, listener, sample)
     decision = feed_one(edit listener, sample)
     if watched is some(seen) {
       spec earlier = calendar
+      if calendar.is_replaced(seen) { is_replaced = true }
       calendar = calendar.after(seen)
       proof cycle_goes_by_the_calendar(before, earlier, seen, calendar)
       cycles_off += 1
@@ -345,11 +361,12 @@ pub fn relay_is_off_only_as_asked(settings: Settings, samples: [i16]) -> Bool {
 
     if decision == false {
       (paused_by, cycles_off) = (if calendar.is_turn() { calendar } else { none }, 0)
+      is_replaced = false
     }
 
     is_relay_on = decision else is_relay_on
     may_be_off = if paused_by is some(then) {
-      then.is_turn(later: cycles_off)
+      then.is_turn(later: cycles_off) and (is_replaced or calendar.is_turn())
     } else {
       cycles_allowed > 0
     }
@@ -374,25 +391,33 @@ fn watch(edit observer: Observer, listener: Listener, sample: i16) -> Seen? {
 fn heater_after(heater: Heater, seen: Seen) -> Heater {
   spec policy = heater.policy()
   spec longest = 60 * policy.max_pause_seconds
-  spec state = (result.is_on(), Int(result.cycles_left), result.last_obeyed)
-  claim result.policy() == policy
+  spec turns = turns_after(heater.turns, policy.group, seen).0
+  spec uptake = turns_after(heater.turns, policy.group, seen).1
+  spec state = (result.state, Int(result.cycles_left), result.last_obeyed)
+  spec pause_left = if heater.state == :off_for_turn and uptake == :caught_up {
+    min(heater.cycles_left - 1, Int(turns.cycles_to_pause() else 0))
+  } else {
+    heater.cycles_left - 1
+  }
+
+  claim result.policy() == policy and result.turns == turns
   claim if not heater.is_on() {
     state
-      == if heater.cycles_left > 1 {
-        (false, heater.cycles_left - 1, heater.last_obeyed)
+      == if pause_left > 0 {
+        (if uptake == :replaced { State.off } else { heater.state }, pause_left, heater.last_obeyed)
       } else {
-        (true, 60 * policy.min_heating_seconds, heater.last_obeyed)
+        (State.on, 60 * policy.min_heating_seconds, heater.last_obeyed)
       }
   } else if heater.cycles_left > Int(seen.had_power) {
-    state == (true, heater.cycles_left - Int(seen.had_power), heater.last_obeyed)
-  } else if result.turns.cycles_to_pause() is some(cycles) {
-    state == (false, min(Int(cycles), longest), heater.last_obeyed)
+    state == (State.on, heater.cycles_left - Int(seen.had_power), heater.last_obeyed)
+  } else if turns.cycles_to_pause() is some(cycles) {
+    state == (State.off_for_turn, min(Int(cycles), longest), heater.last_obeyed)
   } else if seen.command is some(:order(order))
       and order.group == policy.group
       and heater.last_obeyed != order {
-    state == (false, min(60 * order.pause_seconds, longest), order)
+    state == (State.off, min(60 * order.pause_seconds, longest), order)
   } else {
-    state == (true, 0, heater.last_obeyed)
+    state == (State.on, 0, heater.last_obeyed)
   }
 
   var next = heater
@@ -401,6 +426,14 @@ fn heater_after(heater: Heater, seen: Seen) -> Heater {
   next.take_turn()
   if seen.command is some(:order(order)) { next.consider(order) }
   next
+}
+
+// What it does to the heater's turns.
+fn turns_after(turns: Turns, group: u8, seen: Seen) -> (Turns, Uptake) {
+  var next = turns
+  next.count_cycle()
+  uptake = if seen.command is some(:rota(rota)) { next.take_up(rota, group) } else { :ignored }
+  (next, uptake)
 }
 
 proof fn cycle_goes_by_the_calendar(
@@ -412,12 +445,18 @@ proof fn cycle_goes_by_the_calendar(
   require calendar.group == heater.policy().group, calendar.is_in_step(heater.turns)
   require next == calendar.after(seen)
 
-  spec turns = heater_after(heater, seen).turns
+  spec turns = turns_after(heater.turns, calendar.group, seen).0
+  spec uptake = turns_after(heater.turns, calendar.group, seen).1
   claim next.group == calendar.group and next.is_in_step(turns)
   claim next.cycles_to_pause() == (turns.cycles_to_pause() else 0)
   claim next.is_turn() == (turns.cycles_to_pause() is not none)
+  claim calendar.is_replaced(seen) == (uptake == :replaced)
+  claim if uptake == :ignored { next.cycles_to_pause() >= calendar.cycles_to_pause() - 1 }
 
   turns_are_the_calendars(next, turns)
+  if uptake == :ignored {
+    prove next.is_turn(next.cycles_to_pause()) == calendar.is_turn(next.cycles_to_pause() + 1)
+  }
 }
 
 // The size of the cycle that this sample ends, if it counts as heating. Otherwise it's 0.

@@ -1,5 +1,5 @@
 // The rules of a rota, worked out the slow way, forward from its start. Only proofs use this.
-import ../rota { ValidRota }
+import ../rota { Rota, ValidRota }
 import ../turns { Turns, is_in_turn, pause_fits_the_turns }
 import ./observer { Seen }
 
@@ -10,14 +10,29 @@ pub data Running { rota: ValidRota, cycle: Size }
 pub data Calendar { group: u8, running: Running? = none }
 
 pub fn Calendar.after(self, seen: Seen) -> Calendar {
-  if seen.command is some(:rota(rota))
-      and rota.first_group <= @group < rota.first_group + rota.groups
-      and @running?.rota.serial != rota.serial {
+  if seen.command is some(:rota(rota)) and (@is_new(rota) or @is_behind(rota)) {
     return Calendar { ..self, running: Running { rota, cycle: 60 * rota.age_seconds } }
   }
 
   running = @running else return self
   Calendar { ..self, running: Running { ..running, cycle: running.cycle + 1 } }
+}
+
+// Whether the cycle that just ended brought a new rota for the group.
+pub fn Calendar.is_replaced(self, seen: Seen) -> Bool {
+  seen.command is some(:rota(rota)) and @is_new(rota)
+}
+
+fn Calendar.is_new(self, rota: ValidRota) -> Bool {
+  rota.first_group <= @group < rota.first_group + rota.groups
+    and @running?.rota.serial != rota.serial
+}
+
+// Whether this is a copy whose age is ahead of the count, once that includes the latest cycle.
+fn Calendar.is_behind(self, rota: ValidRota) -> Bool {
+  @running is some(running)
+    and Rota { ..running.rota, age_seconds: rota.age_seconds } == rota
+    and 60 * rota.age_seconds > running.cycle + 1
 }
 
 // Whether it's the group's turn, this many cycles from now.
