@@ -8,7 +8,7 @@ import ./power { PowerMeter }
 import ./powerline { Decision, Listener, Settings }
 import ./proofs/calendar { Calendar, turns_are_the_calendars }
 import ./proofs/observer { Observer, Seen }
-import ./rota { ValidRota }
+import ./rota { Rota, ValidRota }
 import ./turns { Turns, Uptake }
 
 pub type Event = cycle(Bool) | heard(Order) | heard_rota(ValidRota) | turn
@@ -77,6 +77,46 @@ pub fn copies_add_nothing(policy: Policy, order: Order, events: [Event]) -> Bool
   }
 
   cycles_off <= asked
+}
+
+// Whatever a rota with the last one's serial number says, the listener stays in the same rota, and
+// is no earlier in it. If that has ended, nothing changes at all.
+pub fn no_copy_sets_a_rota_back(
+  turns: Turns,
+  rota: ValidRota,
+  group: u8,
+  cycle: Size,
+  heard: ValidRota,
+) -> Turns {
+  proved require turns.is_following(rota, group, cycle) and heard.serial == rota.serial
+  claim result == turns or result.is_following(rota, group, max(cycle, 60 * heard.age_seconds))
+  claim if cycle >= 60 * (rota.rounds * rota.groups * rota.turn_seconds) {
+    result == turns and result.cycles_to_pause() is none
+  }
+
+  var next = turns
+  _ = next.take_up(heard, group)
+  next
+}
+
+// However far behind a listener was, a copy leaves its turns just like those of one that has heard
+// nothing else. So all that were behind then count from the copy's age, whatever their groups.
+pub fn slow_listeners_agree(
+  turns: Turns,
+  rota: ValidRota,
+  group: u8,
+  cycle: Size,
+  heard: ValidRota,
+) -> Bool {
+  proved require turns.is_following(rota, group, cycle)
+  proved require heard == Rota { ..rota, age_seconds: heard.age_seconds }
+  proved require cycle <= 60 * heard.age_seconds
+  claim result
+
+  var slow = turns, restarted = Turns()
+  _ = slow.take_up(heard, group)
+  _ = restarted.take_up(heard, group)
+  slow == restarted
 }
 
 // Whatever the samples are, a cycle is counted at least every 30 ms, give or take a sample. So a
