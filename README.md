@@ -104,11 +104,18 @@ the ones after.
 
 - The first turn pauses the first group and those after it, as many as are off at once. Each later
   turn moves that along by one, and wraps. A group's consecutive turns make one pause.
-- A heater's own limits come first, so a pause can start late or be cut. The turns never shift.
+- A heater's own limits come first, so a pause can start late or be cut. That never shifts the turns.
 - **Repeat a rota with its current age,** for listeners that missed it or were restarted. The age
   runs from the rota's start until the copy takes effect, one cycle after it ends. Start each copy a
   multiple of 60 cycles after the first, and all listeners keep the same turns, to the cycle. The
   command takes just 18 seconds, so a copy that directly follows another is 18 older.
+- **After an outage, send a few copies with the current age,** which includes the outage. A
+  generator runs down before it dies, so listeners that kept going have counted slowly. Each one
+  that's behind a copy by a cycle or more catches up, and then agrees with those that were
+  restarted. The copy has to say the same as the rota, but for its age.
+- A listener that catches up doesn't make up the turns that it skips. If it's paused for a turn, it
+  comes back on once it's no longer its turn, and never later than it would have. An order's pause
+  keeps its end.
 - **Change `serial` for each new rota.** It then replaces the old one, though a pause under way
   keeps its end. One of 0 rounds cancels it.
 - A listener ignores a rota that leaves its group out, and goes on with the one that it has. So to
@@ -122,11 +129,15 @@ the ones after.
   heating to just over 7. Choose the maximum and the minimum with those margins.
 - **Only the last order obeyed is remembered,** and only until a restart. So A, B and then a late
   copy of A give three pauses, each after the minimum heating time.
-- **The same goes for rotas.** One with the last one's serial number changes nothing, whatever it
-  says, even after that one has ended. A late copy of an earlier rota replaces the current one.
-- **Listeners can drift apart on a dead line,** where each counts at the last frequency that it
-  measured. Ten minutes without power left them up to 4 s apart at 1,000 samples a second, and 0.3 s
-  at 48,000. A copy doesn't mend that, so send the rota with a new serial number after an outage.
+- **The same goes for rotas.** One with the last one's serial number can only make a listener catch
+  up, and changes nothing once that one has ended. A late copy of an earlier rota replaces the
+  current one.
+- **A listener that has run ahead still needs a new serial number,** since a copy that's behind it
+  may just be an old one. On a dead line, each listener counts at the last frequency that it
+  measured. Even after a steady wave, ten minutes without power left them up to 4 s apart at 1,000
+  samples a second, and 0.3 s at 48,000, and some can be ahead. So can all of them, if the generator
+  sped up before it died, or a copy's age was too great. Send the rota with a new serial number and
+  its current age to put those right.
 - **A new listener heats first,** since it may have been restarted in a pause. After a blackout that
   restarts them all, the village can't shed any heater for the minimum heating time.
 - **A checksum can't catch all damage.** Damage that neatly rewrites six or more bits can spell
@@ -168,12 +179,17 @@ are about a relay that starts on and then follows its decisions, and are stated 
 - Once the heater has had its minimum of powered cycles, it goes off exactly when it's its group's
   turn in the last rota taken up, or failing that, when a good order for its group ends that isn't a
   copy of the last one obeyed. It stays off until its consecutive turns end, or for as many cycles
-  as were ordered, cut to the maximum, whatever is heard meanwhile.
+  as were ordered, cut to the maximum. Only catching up with the rota that paused it can change that
+  end, by bringing it forward to where its turns now end.
 - A good rota is taken up just when it includes the group and has another serial number than the
   last. Its turns are then counted in cycles from its age, with or without power.
+- A listener catches up just when a good rota says the same as the last but for its age, and that's
+  ahead of its count. It then counts from that age, as one does that has heard only the copy. No
+  rota with the last one's serial number moves it back, or restarts one that has ended.
 - A pause that starts in a turn lies wholly within the group's turns in that rota, so it never
-  outlasts the last round. The other pauses add up to no more cycles than good orders for its group
-  asked. A copy adds nothing, as long as no different order for its group comes between.
+  outlasts the last round. Until the rota is replaced, that also holds of the turns as a catch-up
+  has moved them. The other pauses add up to no more cycles than good orders for its group asked. A
+  copy adds nothing, as long as no different order for its group comes between.
 - In real time, no pause lasts more than 1.86 times the maximum, even with a faulty sensor.
 - In real time, the heater is on for at least 72% of the minimum before each pause. Its samples then
   add up to at least the energy that a fifth of the usual power would give in that 72%.
