@@ -33,9 +33,9 @@
   test. After an outage of half a second or more, the first 48 good cycles don't count. A few
   cycles of noise may count just after the line dies, or the listener starts.
 - A command takes effect one cycle after it ends, since a mark is judged by the cycle after it.
-- Only a catch-up ends a pause early, and only one that a turn of the same rota started. That pause
-  ends as soon as it's no longer the group's turn, or at its old end if that's sooner. An order's
-  pause keeps its end, and so does that of a rota that has been replaced.
+- Only a catch-up ends a pause early, and only one that a turn of the same rota started. If it lands
+  outside the group's turns, the pause ends at once. Otherwise it ends with those turns, or at its
+  old end if that's sooner. An order's pause keeps its end, and so does a replaced rota's.
 - A rota's first turn pauses its first group and those after it, as many as are off at once. Each
   later turn moves that along by one, and wraps. A round has as many turns as there are groups.
 - In any cycle of its turn when a heater is on and has had its minimum, it goes off until its

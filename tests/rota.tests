@@ -346,3 +346,9 @@ test "a replaced rota's pause keeps its end when a listener catches up with the 
   line.send_rota(Rota { ..newer, age_seconds: 100 }, 40)
   expect pauses(line.wave(), 1) == [(0, 60)]
 }
+
+test "a new rota doesn't give a pause back the time that a catch-up cut from it" {
+  var line = line_with_copies([(35, 20)])
+  line.send_rota(Rota { ..minute_turns, serial: 2, rounds: 0 }, 40)
+  expect pauses(line.wave(), 1) == [(0, 45)]
+}

@@ -1,7 +1,9 @@
 // A listener against a slow model of one, which is written from the rules in NOTES.md.
+import random
+
 import ../generator { Generator }
 import ../helpers { is_turn }
-import ../powerline { Listener, Order, Rota, Settings, marks_for, marks_for_rota }
+import ../powerline { Listener, Order, Rota, Seconds, Settings, marks_for, marks_for_rota }
 
 // Few values make copies and overlaps common.
 type Few = Int where 0 <= it <= 3
@@ -62,15 +64,12 @@ fn model(settings: Settings, heard: Map<Int, Heard>, cycles: Int) -> List<Bool> 
         (followed, began, is_rotas_pause) = (ageless, now - 60 * rota.age_seconds, false)
       } else if followed == ageless and 60 * rota.age_seconds > now - began {
         began = now - 60 * rota.age_seconds
-      }
-    }
 
-    // A rota's own pause lasts only as long as it's the group's turn.
-    if now < back_on
-        and is_rotas_pause
-        and followed is some(rota)
-        and not is_turn(rota, group, (now - began) / 60) {
-      back_on = now
+        // The rota's own pause now ends in the first cycle that isn't the group's turn.
+        var end = now
+        while end < back_on and is_turn(rota, group, (end - began) / 60) { end += 1 }
+        if is_rotas_pause { back_on = min(back_on, end) }
+      }
     }
 
     if now >= back_on + 60 * Int(settings.min_heating_seconds) {
@@ -98,6 +97,32 @@ test "a listener agrees with the model, on any mix of rotas, orders, copies and 
   max_pause_seconds: Short,
   min_heating_seconds: Short,
 ) {
+  expect_agreement(sendings, max_pause_seconds, min_heating_seconds)
+}
+
+// Few of those pauses last long enough for a copy to arrive in them. Here most commands are copies
+// that are a little ahead, and the pauses are long.
+test "a listener agrees with the model when it catches up in a pause" (
+  seed: u32,
+  min_heating_seconds: Short,
+) {
+  var rng = random.new(seed), age = 0
+  off = u8(rng.below(3))
+  small = SmallRota { serial: 0, first_group: 1, groups: 2, off, turn: 30, rounds: 3, age: 0 }
+  var sendings: List<Sending> = [:rota(small)]
+  for _ in 0..11 {
+    age += rng.below(60)
+    match rng.below(6) {
+      0 => sendings.push(:order(1 + 2 * rng.below(2), rng.below(4), 30))
+      1 => sendings.push(:rota(SmallRota { ..small, serial: rng.below(4), age: u16(age) }))
+      else => sendings.push(:again(u16(age)))
+    }
+  }
+
+  expect_agreement(sendings, u16(20 + rng.below(80)), min_heating_seconds)
+}
+
+fn expect_agreement(sendings: [Sending], max_pause_seconds: Seconds, min_heating_seconds: Seconds) {
   var marks = List.filled(60, false), heard = Map<Int, Heard>(), last_sent: SmallRota? = none
   for sending in sendings {
     match sending {
