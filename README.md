@@ -115,7 +115,7 @@ the ones after.
   restarted. The copy has to say the same as the rota, but for its age.
 - A listener that catches up doesn't make up the turns that it skips. If it's paused for a turn, it
   comes back on once it's no longer its turn, and never later than it would have. An order's pause
-  keeps its end.
+  keeps its end, and so does that of a rota that has been replaced.
 - **Change `serial` for each new rota.** It then replaces the old one, though a pause under way
   keeps its end. One of 0 rounds cancels it.
 - A listener ignores a rota that leaves its group out, and goes on with the one that it has. So to
@@ -189,7 +189,7 @@ are about a relay that starts on and then follows its decisions, and are stated 
 - A pause that starts in a turn lies wholly within the group's turns in that rota, so it never
   outlasts the last round. Until the rota is replaced, that also holds of the turns as a catch-up
   has moved them. The other pauses add up to no more cycles than good orders for its group asked. A
-  copy adds nothing, as long as no different order for its group comes between.
+  copy of an order adds nothing, as long as no different order for its group comes between.
 - In real time, no pause lasts more than 1.86 times the maximum, even with a faulty sensor.
 - In real time, the heater is on for at least 72% of the minimum before each pause. Its samples then
   add up to at least the energy that a fifth of the usual power would give in that 72%.
