@@ -57,6 +57,7 @@ pub fn copies_add_nothing(policy: Policy, order: Order, events: [Event]) -> Bool
   asked = 60 * Int(order.pause_seconds)
   var heater = Heater(policy), cycles_off = 0
   for event in events {
+    // No rota is ever taken up, so only the order can pause it.
     invariant heater.policy() == policy and heater.turns == Turns()
     invariant if heater.last_obeyed != order { heater.is_on() and cycles_off == 0 }
     invariant cycles_off + (if heater.is_on() { 0 } else { Int(heater.cycles_left) }) <= asked
@@ -303,8 +304,10 @@ pub fn relay_obeys_its_commands(settings: Settings, samples: [i16]) -> Bool {
   var pause_left = 0, cycles_heated = 0, last_obeyed: Order? = none
   var calendar = Calendar { group: settings.group }, is_rotas_pause = false
   for sample in samples {
-    // The listener agrees with the observer about the line, and with the calendar about its turns.
+    // The listener agrees with the observer about the line.
     invariant is_set_to(listener, settings) and observer.is_in_step(listener)
+
+    // It agrees with the calendar about its turns.
     invariant calendar.group == settings.group and calendar.is_in_step(listener.heater.turns)
     invariant is_relay_on == listener.is_heater_on() and last_obeyed == listener.heater.last_obeyed
     invariant if is_relay_on {
@@ -361,8 +364,10 @@ pub fn relay_is_off_only_as_asked(settings: Settings, samples: [i16]) -> Bool {
   // The rota as it was when the relay last went off, if that was in a turn, and the cycles since.
   var paused_by: Calendar? = none, cycles_off = 0, is_replaced = false
   for sample in samples {
-    // The listener agrees with the observer about the line, and with the calendar about its turns.
+    // The listener agrees with the observer about the line.
     invariant is_set_to(listener, settings) and observer.is_in_step(listener)
+
+    // It agrees with the calendar about its turns.
     invariant calendar.group == settings.group and calendar.is_in_step(listener.heater.turns)
     invariant is_relay_on == listener.is_heater_on()
     invariant cycles_allowed
