@@ -104,7 +104,7 @@ the ones after.
 
 - The first turn pauses the first group and those after it, as many as are off at once. Each later
   turn moves that along by one, and wraps. A group's consecutive turns make one pause.
-- A heater's own limits come first, so a pause can start late or be cut. That never shifts the turns.
+- A heater's own limits come first, so a pause can start late or be cut. That shifts no turns.
 - **Repeat a rota with its current age,** for listeners that missed it or were restarted. The age
   runs from the rota's start until the copy takes effect, one cycle after it ends. Start each copy a
   multiple of 60 cycles after the first, and all listeners keep the same turns, to the cycle. The
