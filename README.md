@@ -173,28 +173,35 @@ Three of the flag's marks, one of the key's and one of each bit's are always eno
 same missed crossings, and a stray mark from its flag on spoils it.
 
 ## What's proved
-These hold for a `Listener` with any settings, from `new` through any samples given to `feed`. They
-are about a relay that starts on and then follows its decisions, and are stated in proved.stet.
+These hold for a `Listener` with any settings and any samples, and a relay that starts on and then
+follows its decisions. They're stated in proved.stet.
+
+**Pauses, turns and ages are in cycles as the listener counts them.** It isn't proved that its count
+keeps up with the wave, or with other listeners. After an outage it can be minutes out, and so can
+its turns and the end of its last round.
+- Once the heater has had its minimum of powered cycles, it goes off in its group's turn. Outside
+  its turns, it goes off for a good order for its group, unless that's a copy of the last one
+  obeyed. Nothing else turns it off.
+- It stays off until its consecutive turns end, or for as long as was ordered, and at most for the
+  maximum. Only catching up with the rota that paused it can move that end, and only to an earlier
+  cycle: where its turns now end, or at once if it's no longer its turn.
+- A listener takes up a good rota just when that includes its group, and has another serial number
+  than the last one taken up. It counts on from the rota's age, with or without power.
+- It catches up just when a good copy of that rota has an age that's ahead of its count. It then
+  counts like a listener that has heard only the copy. No rota with that serial number moves it
+  back, or restarts the rota once it has ended.
+- A pause that starts in a turn stays within the group's turns in that rota, so it never outlasts
+  the last round. Until the rota is replaced, it also stays within them after a catch-up.
+- The other pauses add up to no more than good orders for its group asked. A copy of an order adds
+  nothing, as long as no different order for its group comes between.
 - The size of the chunks makes no difference, to the decisions or to where they fall.
-- Once the heater has had its minimum of powered cycles, it goes off exactly when it's its group's
-  turn in the last rota taken up, or failing that, when a good order for its group ends that isn't a
-  copy of the last one obeyed. It stays off until its consecutive turns end, or for as many cycles
-  as were ordered, cut to the maximum. Only catching up with the rota that paused it can change that
-  end, by bringing it forward to where its turns now end.
-- A good rota is taken up just when it includes the group and has another serial number than the
-  last. Its turns are then counted in cycles from its age, with or without power.
-- A listener catches up just when a good rota says the same as the last but for its age, and that's
-  ahead of its count. It then counts from that age, as one does that has heard only the copy. No
-  rota with the last one's serial number moves it back, or restarts one that has ended.
-- A pause that starts in a turn lies wholly within the group's turns in that rota, so it never
-  outlasts the last round. Until the rota is replaced, that also holds of the turns as a catch-up
-  has moved them. The other pauses add up to no more cycles than good orders for its group asked. A
-  copy of an order adds nothing, as long as no different order for its group comes between.
-- In real time, no pause lasts more than 1.86 times the maximum, even with a faulty sensor.
-- In real time, the heater is on for at least 72% of the minimum before each pause. Its samples then
-  add up to at least the energy that a fifth of the usual power would give in that 72%.
 - Every change of the heater is reported. No samples make `feed` panic, loop forever or allocate,
   unless your closure does.
+
+These two hold in real time, as long as you keep feeding samples at `sample_rate`.
+- No pause lasts more than 1.86 times the maximum, even with a faulty sensor.
+- Before each pause, the heater is on for at least 72% of the minimum. Its samples in that time have
+  at least the energy that a fifth of the usual power would give in that 72%.
 
 These say what a good command, a mark and a powered cycle are.
 - A good order is a flag, and then 576 cycles that spell 48 bits with the right CRC, with a mark
@@ -219,13 +226,15 @@ These say what a good command, a mark and a powered cycle are.
 
 The proofs stop at the samples, and can't tell whether those show what the heater really gets. They
 also take the crossings and the period as the clock finds them, and the CRC as the code works it
-out. So they set no least length on a pause in real time, and a clock that never found a crossing
-would meet them, by never turning the heater off.
+out. So they don't promise that a command on a real wave is heard, or that a pause lasts as long in
+real time as was asked.
 
 ## What's only tested
 - That the clock finds a real wave's crossings, so that its cycles are steady and its marks get
   through. This is tested with drift, noise, harmonics, clipping, dropouts and a reversed sensor,
   and against a plain version.
+- That the clock keeps counting at its last frequency on a dead line. This is tested only on a quiet
+  one. Noise there can throw the count out by minutes, as REVIEWS.md shows.
 - That noise on a dead line or a very low wave doesn't count as heating, apart from a few cycles at
   first. This rests on odds, and is tested with Gaussian noise of any loudness at 1,000 to 2,500
   samples a second. A steady hum with a fifth of the usual power would count.
