@@ -208,7 +208,7 @@ test "a wave that's too low doesn't count as heating" {
 }
 
 // What a sensor picks up on a dead line. With more smoothing, the noise has fewer high frequencies.
-fn hiss(size: Size, deviation: F64, smoothing: F64 = 0.0, seed: Int = 0) -> List<i16> {
+pub fn hiss(size: Size, deviation: F64, smoothing: F64 = 0.0, seed: Int = 0) -> List<i16> {
   var rng = random.new(seed), level = 0.0
   List.filled_by(size, _ => {
     level = smoothing * level + (1.0 - smoothing * smoothing).sqrt() * deviation * rng.normal()

@@ -1,0 +1,124 @@
+// Outages as a user sees them.
+import math { tau }
+import random
+
+import ../powerline { Listener, Rota, Settings, marks_for_rota }
+import ./rough_line { hiss }
+
+const usual = Settings {
+  group: 2,
+  max_pause_seconds: 3600,
+  min_heating_seconds: 10,
+  sample_rate: 2000,
+  peak: 20_000,
+}
+
+// Group 2's turn is from 1,800 to 3,600 s.
+const half_hours = Rota {
+  serial: 1,
+  first_group: 1,
+  groups: 2,
+  off_at_once: 1,
+  turn_seconds: 1800,
+  rounds: 1,
+  age_seconds: 0,
+}
+
+// A listener on a 60 Hz line, and the real seconds at which it has switched.
+type Home {
+  listener: Listener,
+  sample_rate: Int,
+  // Each sample of the wave is off by up to this, either way.
+  noise: Int,
+  rng: random.Rng,
+  now: Int,
+  changes: List<F64> = [],
+}
+
+// It's a minute before second 0, so that the heater can have its time.
+fn Home.new(settings: Settings, noise: Int = 0) -> Home {
+  sample_rate = Int(settings.sample_rate)
+  Home {
+    listener: Listener(settings),
+    sample_rate,
+    noise,
+    rng: random.new(1),
+    now: -60 * sample_rate,
+  }
+}
+
+fn Home.hear(edit self, samples: [i16]) {
+  var places = List<Int>()
+  @listener.feed(samples, decision => places.push(decision.at))
+  for at in places { @changes.push(F64(@now + at) / F64(@sample_rate)) }
+  @now += samples.size
+}
+
+// Making samples is slow, so these are heard over and over.
+fn Home.hear_until(edit self, second: Int, samples: [i16]) {
+  while @now < second * @sample_rate { @hear(samples.first_items(second * @sample_rate - @now)) }
+}
+
+// Unlike a Generator's, these cycles take an exact number of samples each second.
+fn Home.wave(edit self, marks: [Bool]) -> List<i16> {
+  var samples = List<i16>()
+  for at in 0..marks.size * @sample_rate / 60 {
+    phase = F64(at * 60 % @sample_rate) / F64(@sample_rate)
+    height = if marks[at * 60 / @sample_rate] and phase < 0.5 { 18_400.0 } else { 20_000.0 }
+    samples.push(to_sample(height * (tau * phase).sin() + F64(@rng.below(2 * @noise + 1) - @noise)))
+  }
+
+  samples
+}
+
+fn to_sample(voltage: F64) -> i16 { i16(voltage.round().to_int_clamped(-32_768, 32_767)) }
+
+fn Home.idle_until(edit self, second: Int) { @hear_until(second, @wave([false; 180])) }
+
+// The command takes effect at this second, which is one cycle after it ends.
+fn Home.send(edit self, command: [Bool], second: Int) {
+  seconds = command.size / 60 + 1
+  @idle_until(second - seconds)
+  @hear(@wave(List.filled(60 * seconds - command.size - 1, false) + command + [false]))
+}
+
+fn Home.send_rota(edit self, age_seconds: Int) {
+  marks = marks_for_rota(Rota { ..half_hours, age_seconds }) else panic("it's within the limits")
+  @send(marks, age_seconds)
+}
+
+fn Home.expect_only_pause(self, off: F64, on: F64, within: F64) {
+  expect @changes.size == 2
+  expect off - within <= @changes[0] <= off + within
+  expect on - within <= @changes[1] <= on + within
+}
+
+// The rota has run for ten seconds.
+fn home_before_outage(sample_rate: Int, noise: Int = 0) -> Home {
+  var home = Home(Settings { ..usual, sample_rate: u32(sample_rate) }, noise)
+  home.send_rota(0)
+  home.idle_until(10)
+  home
+}
+
+// The line is dead until 610 s. The turn has to be kept both with a copy after that, and without.
+fn expect_turn_is_kept(take home: Home, dead_line: [i16]) {
+  home.hear_until(610, dead_line)
+  for is_copy_sent in [false, true] {
+    var later = copy home
+    if is_copy_sent { later.send_rota(660) }
+    later.idle_until(3610)
+    later.expect_only_pause(1800.0, 3600.0, within: 2.0)
+  }
+}
+
+test "noise on both the live line and the dead one doesn't shift a turn" {
+  var rng = random.new(2)
+  noise = List.filled_by(30 * 48_000, _ => i16(rng.below(6001) - 3000))
+  expect_turn_is_kept(home_before_outage(48_000, noise: 3000), noise)
+}
+
+test "Gaussian noise on a dead line doesn't shift a turn" {
+  (sample_rate, deviation) = each((48_000, 1000.0), (48_000, 3000.0), (2000, 3000.0))
+  expect_turn_is_kept(home_before_outage(sample_rate), hiss(1_200_000, deviation))
+}
