@@ -122,3 +122,33 @@ test "Gaussian noise on a dead line doesn't shift a turn" {
   (sample_rate, deviation) = each((48_000, 1000.0), (48_000, 3000.0), (2000, 3000.0))
   expect_turn_is_kept(home_before_outage(sample_rate), hiss(1_200_000, deviation))
 }
+
+// The wave runs on for this many tenths of a cycle. Returns the voltage at which it's cut.
+fn Home.cut_wave(edit self, tenths: Int) -> F64 {
+  @hear(@wave([false])[..@sample_rate * tenths / 600])
+  20_000.0 * (tau * F64(tenths) / 10.0).sin()
+}
+
+fn ringing(voltage: F64, hertz: F64, decay_seconds: F64, second: F64) -> F64 {
+  voltage * (-second / decay_seconds).exp() * (tau * hertz * second).cos()
+}
+
+test "a spike as the power fails doesn't shift a turn" {
+  var home = home_before_outage(each(48_000, 2000))
+  _ = home.cut_wave(each(0..10))
+  home.hear([3000])
+  expect_turn_is_kept(home, List.filled(home.sample_rate, i16(0)))
+}
+
+test "ringing as the power fails doesn't shift a turn" {
+  sample_rate = each(48_000, 2000)
+  var home = home_before_outage(sample_rate)
+  voltage = home.cut_wave(each(0..10))
+  home.hear(
+    List.filled_by(
+      sample_rate,
+      at => to_sample(ringing(voltage, 300.0, 0.02, F64(at) / F64(sample_rate))),
+    )
+  )
+  expect_turn_is_kept(home, List.filled(sample_rate, i16(0)))
+}
