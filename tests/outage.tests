@@ -2,6 +2,7 @@
 import math { tau }
 import random
 
+import ../generator { Generator }
 import ../powerline { Listener, Rota, Settings, marks_for_rota }
 import ./rough_line { hiss }
 
@@ -151,4 +152,67 @@ test "ringing as the power fails doesn't shift a turn" {
     )
   )
   expect_turn_is_kept(home, List.filled(sample_rate, i16(0)))
+}
+
+type LowRate = Int where 1000 <= it <= 2500
+type TenthsOfHertz = Int where 500 <= it <= 700
+type HeightPercent = Int where 50 <= it <= 150
+type UnclippedPeak = i16 where 128 <= it <= 21_844
+
+// Whatever README.md allows on a dead line, all at once. The noise may be a rumble or a whine.
+fn debris(edit rng: random.Rng, sample_rate: Int, peak: i16, cut_voltage: F64) -> List<i16> {
+  deviation = F64(peak) * min(0.3 * rng.float(), 0.15)
+  var samples = hiss(600 * sample_rate, deviation, 1.8 * rng.float() - 0.9, rng.below(1 << 32))
+  (hertz, decay_seconds) = (1000.0 * rng.float(), 0.02 * (1.0 - rng.float()))
+  for at in 0..sample_rate {
+    ring = ringing(cut_voltage, hertz, decay_seconds, F64(at) / F64(sample_rate))
+    samples[at] = samples[at].saturating_add(to_sample(ring))
+  }
+
+  // One spike comes as the power fails, and one in each later second.
+  samples[rng.below(sample_rate / 20)] = i16.wrap(rng.next()) / i16(21_844 / peak)
+  for second in 1..600 {
+    samples[second * sample_rate + rng.below(sample_rate)] =
+      i16.wrap(rng.next()) / i16(21_844 / peak)
+  }
+
+  samples
+}
+
+test "a turn comes on time after any outage within the limits, wherever the wave is cut" (
+  sample_rate: LowRate,
+  tenths: TenthsOfHertz,
+  peak: UnclippedPeak,
+  percent: HeightPercent,
+  seed: u32,
+) {
+  hertz = F64(tenths) / 10.0
+  var line = Generator(sample_rate, (Int(peak) * percent).ceil_div(100), hertz)
+  var home = Home(Settings { ..usual, sample_rate: u32(sample_rate), peak }), rng = random.new(seed)
+  marks =
+    marks_for_rota(Rota { ..half_hours, turn_seconds: 720 }) else panic("it's within the limits")
+  home.hear(line.idle(60) + line.play(marks) + line.idle(1))
+  home.now = 0
+
+  wave = line.idle(100)
+  cut = wave.size - 1 - rng.below(sample_rate / 5)
+  home.hear(wave[..cut])
+  home.hear(debris(edit rng, sample_rate, peak, F64(wave[cut])))
+  home.hear(line.idle(720 * 60 - 60 * tenths + 200))
+
+  within = if sample_rate >= 2000 or 550 <= tenths <= 650 { 2.0 } else { 3.0 }
+  expect home.changes is [off] and (off - 720.0 * 60.0 / hertz).abs() <= within
+}
+
+test "many short, noisy outages don't add up to a shift" {
+  sample_rate = each(1000, 48_000)
+  var home = home_before_outage(sample_rate)
+  noise = hiss(60 * sample_rate, 3000.0)
+  for outage in 0..60 {
+    home.hear(noise[outage * sample_rate..(outage + 1) * sample_rate])
+    home.idle_until(13 + 3 * outage)
+  }
+
+  home.idle_until(3610)
+  home.expect_only_pause(1800.0, 3600.0, within: 0.5)
 }
