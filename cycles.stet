@@ -1,8 +1,9 @@
 // Finds the wave's cycles in voltage samples, and keeps counting them when crossings go missing.
 //
-// A crossing is a rise from below -threshold to above +threshold within a quarter of a period, so
-// neither noise nor a dead line makes one. It's looked for only in a window around the time when
-// it's due. If the window closes first, the clock bridges the gap by counting the cycle anyway.
+// A crossing is a rise from below -threshold to above +threshold within a quarter of a period, on a
+// line that has too much power to be just noise. It's looked for only in a window around the time
+// when it's due. If the window closes first, the clock bridges the gap by counting the cycle
+// anyway.
 
 must not panic
 
@@ -14,6 +15,18 @@ const fastest_hertz = 70
 
 // Times are in 256ths of a sample, so that bridging doesn't pile up rounding errors.
 const one_sample = 256
+
+// Powers are in 4096ths of the usual wave's.
+const usual_power = 4096
+
+// A wave with a third of the usual height has this much. Noise whose deviation is 15% of the peak
+// has two fifths of it.
+const live_power = usual_power / 9
+
+// No wave has more, so a huge spike can't make a dead line seem live for long.
+const most_power = 3 * usual_power
+
+type Power = u16 where it <= most_power
 
 // In samples a second. With fewer, a mark is lost in the error of measuring a cycle. The upper
 // limit is what the clock's counters hold.
@@ -36,15 +49,16 @@ type Ending = steady | off_beat | bridged
 
 pub type CycleClock {
   pub readonly sample_rate: SampleRate,
-  threshold: i16,
   period: u32,
   pub readonly elapsed: u32,
   pub readonly energy: u64,
+  peak: Peak,
+  // A running mean over about eight cycles.
+  mean_power: Power,
   // For how many more samples a high one would complete a crossing.
   rise_left: u16,
   last_ending: Ending,
 }
-  claim @threshold > 0
   claim period_at(@sample_rate, fastest_hertz) <= @period <= period_at(@sample_rate, slowest_hertz)
   claim @elapsed < @period + reach(@period, @last_ending)
   claim @last_ending == :bridged or @elapsed % one_sample == 0
@@ -53,10 +67,11 @@ pub type CycleClock {
 pub fn CycleClock.new(sample_rate: SampleRate, peak: Peak) -> CycleClock {
   CycleClock {
     sample_rate,
-    threshold: peak / 8,
     period: period_at(sample_rate, 60),
     elapsed: 0,
     energy: 0,
+    peak,
+    mean_power: usual_power,
     rise_left: 0,
     last_ending: :bridged,
   }
@@ -93,24 +108,22 @@ pub fn CycleClock.scan(edit self, samples: [i16]) -> Tick? {
 
     sample = samples[at]
     elapsed += one_sample
-    if sample < -@threshold {
+    if sample < -@threshold() {
       rise_left = u16(@period / (4 * one_sample) + 1)
     } else if rise_left > 0 {
-      if sample > @threshold {
-        is_steady = @end_at_crossing(elapsed, sample)
+      if sample <= @threshold() {
+        rise_left -= 1
+      } else if @is_live(elapsed, energy) {
+        is_steady = @end_at_crossing(elapsed, energy, sample)
         cycle = Cycle { size: elapsed / one_sample, energy }
         return Tick { samples_used: at + 1, steady: if is_steady { cycle } else { none } }
+      } else {
+        rise_left = 0
       }
-
-      rise_left -= 1
     }
 
     if elapsed >= closes {
-      // The next cycle began when the crossing was due, and a rise that's under way carries over.
-      @elapsed = elapsed - @period
-      @energy = 0
-      @rise_left = rise_left
-      @last_ending = :bridged
+      @bridge(elapsed, energy, rise_left)
       return Tick { samples_used: at + 1, steady: none }
     }
 
@@ -123,7 +136,9 @@ pub fn CycleClock.scan(edit self, samples: [i16]) -> Tick? {
 
 // Learns from a cycle's length, and starts the next with the sample that completed the crossing.
 // Returns whether the cycle was steady.
-fn CycleClock.end_at_crossing(edit self, length: u32, sample: i16) -> Bool {
+fn CycleClock.end_at_crossing(edit self, length: u32, energy: u64, sample: i16) -> Bool {
+  require length >= one_sample, energy < 1 << 46
+
   error = Int(length) - Int(@period)
   is_steady = @last_ending != :bridged and error.abs() <= Int(@period) / 16 + one_sample
   @elapsed = 0
@@ -133,11 +148,46 @@ fn CycleClock.end_at_crossing(edit self, length: u32, sample: i16) -> Bool {
     @period = u32((Int(@period) + error / 8).clamp(shortest, longest))
   }
 
+  @mean_power = mean_with(@mean_power, power_of(length, energy, @peak))
   @energy = square(sample)
   @rise_left = 0
   @last_ending = if is_steady { :steady } else { :off_beat }
   is_steady
 }
+
+// Ends a cycle whose window has closed. The next one began when the crossing was due, so it gets
+// the last fifth or third of this one's time and energy, and any rise that's under way. Without
+// that energy, a crossing just after the window opens would never seem live.
+fn CycleClock.bridge(edit self, length: u32, energy: u64, rise_left: u16) {
+  require 0 <= length - (@period + reach(@period, @last_ending)) < one_sample
+  require energy <= length * (1 << 22)
+
+  @elapsed = length - @period
+  @energy = energy / if @last_ending == :steady { 5 } else { 3 }
+  @mean_power = mean_with(@mean_power, power_of(length, energy, @peak))
+  @rise_left = rise_left
+  @last_ending = :bridged
+}
+
+fn CycleClock.threshold(self) -> i16 { @peak / 8 }
+
+// Whether there's a wave, given the cycle so far. Its own power shows at once that the line has
+// died, and the mean keeps out noise that happens to be loud for a cycle.
+fn CycleClock.is_live(self, length: u32, energy: u64) -> Bool {
+  require length >= one_sample, energy < 1 << 46
+
+  @mean_power >= live_power and power_of(length, energy, @peak) >= live_power
+}
+
+// The usual wave's samples have a mean square of half the peak's.
+fn power_of(length: u32, energy: u64, peak: Peak) -> Power {
+  require length >= one_sample, energy < 1 << 46
+
+  usual_energy = Int(length / one_sample) * Int(peak) * Int(peak) / 2
+  u16(min(usual_power * Int(energy) / usual_energy, most_power))
+}
+
+fn mean_with(mean: Power, latest: Power) -> Power { u16((7 * Int(mean) + Int(latest)) / 8) }
 
 // How early or late a crossing may be. A steady clock ignores more of the spikes between crossings.
 // Any other takes a crossing at any phase, so that it can't stay out of step with the wave.

@@ -86,6 +86,19 @@ test "the clock gets back in step after a jump to any phase" {
   }
 }
 
+test "a wave is counted from two fifths of the usual height, and dead below three tenths" {
+  sample_rate = each(1000, 3840)
+  hertz = each(50, 60, 70)
+  (height, ticks_a_second) = each((8000, hertz), (6000, 60))
+  for gap in 0..sample_rate / 50 {
+    var low = Generator(sample_rate, height, F64(hertz))
+    samples = List.filled(sample_rate + gap, i16(0)) + low.idle(3 * hertz)
+    found = scan_all(sample_rate, samples).filter(tick => tick.at >= samples.size - 2 * sample_rate)
+    expect (found.size - 2 * ticks_a_second).abs() <= 1
+    expect found.any(is_steady) == (height == 8000)
+  }
+}
+
 test "a dead or stuck line ticks at the last frequency, and is never steady" {
   samples = wave(2000, 50.0, 100) + List.filled(20_000, each(i16(0), 2500, 32_767, -32_768))
   found = scan_all(2000, samples).filter(tick => tick.at > 4010)
@@ -96,7 +109,7 @@ test "a dead or stuck line ticks at the last frequency, and is never steady" {
 fn plain_scan(sample_rate: Int, samples: [i16]) -> List<Found> {
   var found = List<Found>(), cycle = List<Int>()
   var period = sample_rate * 256 / 60, began = -256, was_seen = false, was_steady = false
-  var rise_deadline = -1
+  var rise_deadline = -1, carried = 0, mean_power = 4096
   for at, sample in samples {
     elapsed = at * 256 - began
     margin = if was_steady { period / 4 } else { period / 2 }
@@ -106,17 +119,26 @@ fn plain_scan(sample_rate: Int, samples: [i16]) -> List<Found> {
       rise_deadline = at + period / 1024 + 1
     }
 
+    energy = carried + cycle.sum(v => v * v)
+    power = min(4096 * energy / (elapsed / 256 * peak * peak / 2), 3 * 4096)
+    is_live = min(power, mean_power) >= 4096 / 9
+    if sample > peak / 8 and not is_live { rise_deadline = -1 }
     if sample > peak / 8 and at <= rise_deadline {
       was_steady = was_seen and (elapsed - period).abs() <= period / 16 + 256
-      measured = Cycle { size: u32(cycle.size), energy: u64(cycle.sum(v => v * v)) }
+      measured = Cycle { size: u32(cycle.size), energy: u64(energy) }
       found.push(Found { at, steady: if was_steady { measured } else { none } })
       if was_seen { period += (elapsed - period) / 8 }
       period = period.clamp(sample_rate * 256 / 70, sample_rate * 256 / 50)
       (began, was_seen, rise_deadline) = (at * 256, true, -1)
+      (carried, mean_power) = (0, (7 * mean_power + power) / 8)
       cycle.clear()
     } else if elapsed >= period + margin {
       found.push(Found { at, steady: none })
+      (carried, mean_power) =
+        (energy / if was_steady { 5 } else { 3 }, (7 * mean_power + power) / 8)
       (began, was_seen, was_steady) = (began + period, false, false)
+      cycle.clear()
+      continue
     }
 
     cycle.push(sample)

@@ -229,6 +229,7 @@ pub fn every_pause_ends_in_time(settings: Settings, samples: [i16]) -> Bool {
         <= 31 * rate * (60 * settings.max_pause_seconds - listener.heater.cycles_left)
     }
 
+    proof pause_runs_down(listener, sample)
     spec waited = if listener.clock.step(sample).tick is none { waited + 1 } else { 0 }
     is_relay_on = feed_one(edit listener, sample) else is_relay_on
     samples_off = if is_relay_on { 0 } else { samples_off + 1 }
@@ -265,6 +266,10 @@ pub fn every_pause_follows_real_heat(settings: Settings, samples: [i16]) -> Bool
     }
 
     invariant if is_relay_on {
+      counted * peak_squared <= 10 * energy
+    }
+
+    invariant if is_relay_on and listener.clock.began_at_crossing() {
       counted * peak_squared <= 10 * (energy - listener.clock.energy)
     }
 
@@ -523,6 +528,17 @@ proof fn heat_is_real(listener: Listener, sample: i16) {
   }
 
   cycles.steady_cycles_take_time(listener.clock, sample)
+}
+
+// A cycle lasts at most 31 ms, and each one shortens a pause.
+proof fn pause_runs_down(listener: Listener, sample: i16) {
+  spec (rate, next) = (listener.clock.sample_rate, listener.step(sample))
+  claim 1000 * (listener.clock.elapsed + 256) <= 256 * 31 * rate
+  claim if listener.clock.step(sample).tick is none {
+    next.heater == listener.heater and next.clock.elapsed == listener.clock.elapsed + 256
+  } else if not listener.is_heater_on() and not next.is_heater_on() {
+    rate * next.heater.cycles_left <= rate * listener.heater.cycles_left - rate
+  }
 }
 
 spec fn is_set_to(listener: Listener, settings: Settings) -> Bool {

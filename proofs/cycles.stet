@@ -8,9 +8,10 @@ pub fn CycleClock.step(self, sample: i16) -> Step {
   margin = reach(@period, @last_ending)
   elapsed = @elapsed + one_sample
   is_open = elapsed >= @period - margin
-  if is_open and @rise_left > 0 and sample > @threshold {
+  has_risen = is_open and @rise_left > 0 and sample > @threshold()
+  if has_risen and @is_live(elapsed, @energy) {
     var clock = self
-    is_steady = clock.end_at_crossing(elapsed, sample)
+    is_steady = clock.end_at_crossing(elapsed, @energy, sample)
     cycle = Cycle { size: elapsed / one_sample, energy: @energy }
     return Step {
       clock,
@@ -18,23 +19,17 @@ pub fn CycleClock.step(self, sample: i16) -> Step {
     }
   }
 
-  rise_left: u16 = if not is_open {
+  rise_left: u16 = if not is_open or has_risen {
     0
-  } else if sample < -@threshold {
+  } else if sample < -@threshold() {
     u16(@period / (4 * one_sample) + 1)
   } else {
     @rise_left.saturating_sub(1)
   }
 
   if elapsed >= @period + margin {
-    clock = CycleClock {
-      ..self,
-      elapsed: elapsed - @period,
-      energy: 0,
-      rise_left,
-      last_ending: :bridged,
-    }
-
+    var clock = self
+    clock.bridge(elapsed, @energy, rise_left)
     return Step { clock, tick: Tick { samples_used: 1, steady: none } }
   }
 
@@ -69,7 +64,8 @@ proof fn early_samples_only_add_up(clock: CycleClock, samples: [i16], count: Int
 
 spec fn is_same_cycle(a: CycleClock, b: CycleClock) -> Bool {
   a.sample_rate == b.sample_rate
-    and a.threshold == b.threshold
+    and a.peak == b.peak
+    and a.mean_power == b.mean_power
     and a.period == b.period
     and a.last_ending == b.last_ending
 }
