@@ -4,6 +4,9 @@
 // line that has too much power to be just noise. It's looked for only in a window around the time
 // when it's due. If the window closes first, the clock bridges the gap by counting the cycle
 // anyway.
+//
+// The period follows the wave closely, so a spike or ringing as the power fails can throw it out.
+// On a dead line, the clock goes back to the mean period of the wave while that was steady.
 
 must not panic
 
@@ -15,6 +18,9 @@ const fastest_hertz = 70
 
 // Times are in 256ths of a sample, so that bridging doesn't pile up rounding errors.
 const one_sample = 256
+
+// The mean period is over about this many cycles.
+const mean_cycles = 24
 
 // Powers are in 4096ths of the usual wave's.
 const usual_power = 4096
@@ -50,6 +56,8 @@ type Ending = steady | off_beat | bridged
 pub type CycleClock {
   pub readonly sample_rate: SampleRate,
   period: u32,
+  // The mean period times `mean_cycles`.
+  period_total: u32,
   pub readonly elapsed: u32,
   pub readonly energy: u64,
   peak: Peak,
@@ -58,8 +66,13 @@ pub type CycleClock {
   // For how many more samples a high one would complete a crossing.
   rise_left: u16,
   last_ending: Ending,
+  // Whether the last cycle was steady, and had most of the mean power.
+  was_sound: Bool,
 }
   claim period_at(@sample_rate, fastest_hertz) <= @period <= period_at(@sample_rate, slowest_hertz)
+  claim period_at(@sample_rate, fastest_hertz)
+    <= @period_total / mean_cycles
+    <= period_at(@sample_rate, slowest_hertz)
   claim @elapsed < @period + reach(@period, @last_ending)
   claim @last_ending == :bridged or @elapsed % one_sample == 0
   claim @energy <= (@elapsed + one_sample) * (1 << 22)
@@ -68,12 +81,14 @@ pub fn CycleClock.new(sample_rate: SampleRate, peak: Peak) -> CycleClock {
   CycleClock {
     sample_rate,
     period: period_at(sample_rate, 60),
+    period_total: mean_cycles * period_at(sample_rate, 60),
     elapsed: 0,
     energy: 0,
     peak,
     mean_power: usual_power,
     rise_left: 0,
     last_ending: :bridged,
+    was_sound: false,
   }
 }
 
@@ -141,6 +156,13 @@ fn CycleClock.end_at_crossing(edit self, length: u32, energy: u64, sample: i16) 
 
   error = Int(length) - Int(@period)
   is_steady = @last_ending != :bridged and error.abs() <= Int(@period) / 16 + one_sample
+  power = power_of(length, energy, @peak)
+
+  // Ringing can keep time by chance, but it loses its power. The mean takes in a cycle only once
+  // another sound one has followed it, since the last before an outage may have ended at a spike.
+  is_sound = is_steady and 4 * power >= 3 * @mean_power
+  if is_sound and @was_sound { @period_total = total_with(@period_total, @period) }
+  @was_sound = is_sound
   @elapsed = 0
   if @last_ending != :bridged {
     shortest = Int(period_at(@sample_rate, fastest_hertz))
@@ -148,7 +170,7 @@ fn CycleClock.end_at_crossing(edit self, length: u32, energy: u64, sample: i16) 
     @period = u32((Int(@period) + error / 8).clamp(shortest, longest))
   }
 
-  @mean_power = mean_with(@mean_power, power_of(length, energy, @peak))
+  @mean_power = mean_with(@mean_power, power)
   @energy = square(sample)
   @rise_left = 0
   @last_ending = if is_steady { :steady } else { :off_beat }
@@ -162,11 +184,14 @@ fn CycleClock.bridge(edit self, length: u32, energy: u64, rise_left: u16) {
   require 0 <= length - (@period + reach(@period, @last_ending)) < one_sample
   require energy <= length * (1 << 22)
 
+  is_dead = not @is_live(length, energy)
   @elapsed = length - @period
+  if is_dead { @period = @period_total / mean_cycles }
   @energy = energy / if @last_ending == :steady { 5 } else { 3 }
   @mean_power = mean_with(@mean_power, power_of(length, energy, @peak))
   @rise_left = rise_left
   @last_ending = :bridged
+  @was_sound = false
 }
 
 fn CycleClock.threshold(self) -> i16 { @peak / 8 }
@@ -188,6 +213,18 @@ fn power_of(length: u32, energy: u64, peak: Peak) -> Power {
 }
 
 fn mean_with(mean: Power, latest: Power) -> Power { u16((7 * Int(mean) + Int(latest)) / 8) }
+
+// The mean stays near the period, so that it keeps up with a generator that runs down. The slack is
+// more than one stray crossing can move the period, in a cycle that passes for steady.
+fn total_with(total: u32, period: u32) -> u32 {
+  require total < 1 << 28, one_sample <= period < 1 << 23
+
+  slack = period / 64 + one_sample / 8
+  (total - total / mean_cycles + period).clamp(
+    mean_cycles * (period - slack),
+    mean_cycles * (period + slack),
+  )
+}
 
 // How early or late a crossing may be. A steady clock ignores more of the spikes between crossings.
 // Any other takes a crossing at any phase, so that it can't stay out of step with the wave.

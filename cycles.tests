@@ -110,6 +110,7 @@ fn plain_scan(sample_rate: Int, samples: [i16]) -> List<Found> {
   var found = List<Found>(), cycle = List<Int>()
   var period = sample_rate * 256 / 60, began = -256, was_seen = false, was_steady = false
   var rise_deadline = -1, carried = 0, mean_power = 4096
+  var period_total = 24 * period, was_sound = false
   for at, sample in samples {
     elapsed = at * 256 - began
     margin = if was_steady { period / 4 } else { period / 2 }
@@ -127,6 +128,14 @@ fn plain_scan(sample_rate: Int, samples: [i16]) -> List<Found> {
       was_steady = was_seen and (elapsed - period).abs() <= period / 16 + 256
       measured = Cycle { size: u32(cycle.size), energy: u64(energy) }
       found.push(Found { at, steady: if was_steady { measured } else { none } })
+      is_sound = was_steady and 4 * power >= 3 * mean_power
+      if is_sound and was_sound {
+        slack = period / 64 + 32
+        period_total += period - period_total / 24
+        period_total = period_total.clamp(24 * (period - slack), 24 * (period + slack))
+      }
+
+      was_sound = is_sound
       if was_seen { period += (elapsed - period) / 8 }
       period = period.clamp(sample_rate * 256 / 70, sample_rate * 256 / 50)
       (began, was_seen, rise_deadline) = (at * 256, true, -1)
@@ -136,7 +145,8 @@ fn plain_scan(sample_rate: Int, samples: [i16]) -> List<Found> {
       found.push(Found { at, steady: none })
       (carried, mean_power) =
         (energy / if was_steady { 5 } else { 3 }, (7 * mean_power + power) / 8)
-      (began, was_seen, was_steady) = (began + period, false, false)
+      (began, was_seen, was_steady, was_sound) = (began + period, false, false, false)
+      if not is_live { period = period_total / 24 }
       cycle.clear()
       continue
     }

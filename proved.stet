@@ -265,9 +265,7 @@ pub fn every_pause_follows_real_heat(settings: Settings, samples: [i16]) -> Bool
       256 * counted + listener.clock.elapsed < 256 * samples_on
     }
 
-    invariant if is_relay_on {
-      counted * peak_squared <= 10 * energy
-    }
+    invariant if is_relay_on { counted * peak_squared <= 10 * energy }
 
     invariant if is_relay_on and listener.clock.began_at_crossing() {
       counted * peak_squared <= 10 * (energy - listener.clock.energy)

@@ -67,7 +67,9 @@ spec fn is_same_cycle(a: CycleClock, b: CycleClock) -> Bool {
     and a.peak == b.peak
     and a.mean_power == b.mean_power
     and a.period == b.period
+    and a.period_total == b.period_total
     and a.last_ending == b.last_ending
+    and a.was_sound == b.was_sound
 }
 
 // A steady cycle lasts at least 12 ms, and is measured from all the samples since the last one.

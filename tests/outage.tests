@@ -216,3 +216,21 @@ test "many short, noisy outages don't add up to a shift" {
   home.idle_until(3610)
   home.expect_only_pause(1800.0, 3600.0, within: 0.5)
 }
+
+// A minute may cost a tenth of what ten minutes may.
+test "a dead line keeps time at the highest sample rate too" {
+  sample_rate = 1_000_000
+  var home = Home(Settings { ..usual, min_heating_seconds: 1, sample_rate: 1_000_000 })
+  marks =
+    marks_for_rota(Rota { ..half_hours, turn_seconds: 60 }) else panic("it's within the limits")
+  home.send(marks, 0)
+  voltage = home.cut_wave(7)
+  home.hear(
+    List.filled_by(
+      sample_rate / 5,
+      at => to_sample(ringing(voltage, 300.0, 0.02, F64(at) / F64(sample_rate))),
+    )
+  )
+  home.hear_until(121, hiss(sample_rate, 3000.0))
+  home.expect_only_pause(60.0, 120.0, within: 0.2)
+}
