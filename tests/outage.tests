@@ -3,7 +3,7 @@ import math { tau }
 import random
 
 import ../generator { Generator }
-import ../powerline { Listener, Rota, Settings, marks_for_rota }
+import ../powerline { Listener, Order, Rota, Settings, marks_for, marks_for_rota }
 import ./rough_line { hiss }
 
 const usual = Settings {
@@ -233,4 +233,37 @@ test "a dead line keeps time at the highest sample rate too" {
   )
   home.hear_until(121, hiss(sample_rate, 3000.0))
   home.expect_only_pause(60.0, 120.0, within: 0.2)
+}
+
+const ten_minutes_each = Settings { ..usual, max_pause_seconds: 600, min_heating_seconds: 600 }
+
+fn warm_home() -> Home {
+  var home = Home(ten_minutes_each)
+  home.now = -660 * home.sample_rate
+  home
+}
+
+test "after an outage that's longer than the maximum, a heater heats before it obeys an order" {
+  (dead_seconds, off) = each((610, 620.0), (6 * 3600, 620.0), (590, 20.0))
+  var home = warm_home()
+  home.idle_until(0)
+
+  // The power comes back at second 0.
+  home.now = -dead_seconds * home.sample_rate
+  home.hear_until(0, [0; 2000])
+  for second in [20, 620] {
+    home.send(marks_for(Order { group: 2, serial: 1, pause_seconds: 600 }), second)
+  }
+
+  home.idle_until(1900)
+  home.expect_only_pause(off, off + 600.0, within: 0.01)
+}
+
+test "after an outage that's longer than the maximum, a heater heats before it takes its turn" {
+  var home = warm_home()
+  home.send_rota(0)
+  home.idle_until(1000)
+  home.hear_until(1900, [0; 2000])
+  home.idle_until(4300)
+  home.expect_only_pause(2501.0, 3101.0, within: 2.0)
 }
