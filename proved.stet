@@ -13,13 +13,14 @@ import ./turns { Turns, Uptake }
 
 pub type Event = cycle(Bool) | heard(Order) | heard_rota(ValidRota) | turn
 
-// Whatever is heard, the pipe is never left cold for too long, or warmed too briefly in between.
+// Whatever is heard, no pause leaves the pipe cold for too long, and it's never warmed too briefly
+// before one. Any heat from before it went without for longer than the maximum is lost.
 pub fn pipe_is_kept_warm(policy: Policy, events: [Event]) -> Bool {
   claim result
 
   longest_pause = 60 * Int(policy.max_pause_seconds)
   shortest_heating = 60 * Int(policy.min_heating_seconds)
-  var heater = Heater(policy), cycles_off = 0, cycles_heated = 0
+  var heater = Heater(policy), cycles_off = 0, cycles_heated = 0, cycles_cold = 0
   for event in events {
     invariant if heater.is_on() {
       cycles_heated + heater.cycles_left >= shortest_heating
@@ -32,6 +33,8 @@ pub fn pipe_is_kept_warm(policy: Policy, events: [Event]) -> Bool {
       :cycle(had_power) => {
         heater.count_cycle(had_power)
         if not was_on { cycles_off += 1 } else if had_power { cycles_heated += 1 }
+        cycles_cold = if was_on and had_power { 0 } else { cycles_cold + 1 }
+        if cycles_cold > longest_pause { cycles_heated = 0 }
       }
       :heard(order) => heater.consider(order)
       :heard_rota(rota) => heater.take_up(rota)
@@ -297,14 +300,15 @@ pub fn every_pause_follows_real_heat(settings: Settings, samples: [i16]) -> Bool
 // when it's the group's turn, or failing that, when an order for its group ends that isn't a copy
 // of the last one obeyed. It then stays off until its turns end, or for exactly as many cycles as
 // were ordered, up to the maximum. Catching up with its rota can bring the end of a turn's pause
-// forward, to where its turns now end, and nothing else moves the end of a pause.
+// forward, to where its turns now end, and nothing else moves the end of a pause. The powered
+// cycles are counted afresh after a pause, or after more than the maximum has passed without one.
 pub fn relay_obeys_its_commands(settings: Settings, samples: [i16]) -> Bool {
   claim result
 
   shortest_heating = 60 * Int(settings.min_heating_seconds)
   longest_pause = 60 * Int(settings.max_pause_seconds)
   var listener = Listener(settings), observer = Observer(settings), is_relay_on = true
-  var pause_left = 0, cycles_heated = 0, last_obeyed: Order? = none
+  var pause_left = 0, cycles_heated = 0, cycles_cold = 0, last_obeyed: Order? = none
   var calendar = Calendar { group: settings.group }, is_rotas_pause = false
   for sample in samples {
     // The listener agrees with the observer about the line.
@@ -330,7 +334,9 @@ pub fn relay_obeys_its_commands(settings: Settings, samples: [i16]) -> Bool {
       if calendar.is_replaced(seen) { is_rotas_pause = false }
       calendar = calendar.after(seen)
       proof cycle_goes_by_the_calendar(before, earlier, seen, calendar)
+      cycles_cold = if pause_left == 0 and seen.had_power { 0 } else { cycles_cold + 1 }
       if pause_left > 0 { pause_left -= 1 } else if seen.had_power { cycles_heated += 1 }
+      if cycles_cold > longest_pause { cycles_heated = 0 }
       if is_rotas_pause { pause_left = min(pause_left, calendar.cycles_to_pause()) }
       if pause_left == 0 { is_rotas_pause = false }
       if cycles_heated >= shortest_heating {

@@ -26,6 +26,7 @@ type Sending =
   | damaged(SmallRota, u16)
   | wait(Short)
   | slip(Few)
+  | outage(Short)
 
 type Sendings = List<Sending> where it.size <= 12
 type Heard = order(Order) | rota(Rota)
@@ -48,15 +49,17 @@ fn send_rota(edit marks: List<Bool>, edit heard: Map<Int, Heard>, rota: Rota) {
   heard[marks.size + 1] = :rota(rota)
 }
 
-// Whether the heater is on in each cycle, given the cycle in which each command takes effect.
-fn model(settings: Settings, heard: Map<Int, Heard>, cycles: Int) -> List<Bool> {
+// Whether the heater is on in each cycle, given the cycle in which each command takes effect, and
+// whether the one before each could count as heating.
+fn model(settings: Settings, heard: Map<Int, Heard>, had_power: [Bool]) -> List<Bool> {
   group = Int(settings.group)
   longest_pause = 60 * Int(settings.max_pause_seconds)
   var followed: Rota? = none, began = 0, last_obeyed: Order? = none
 
-  // The clock's first whole cycle is the wave's second.
-  var back_on = 1, is_rotas_pause = false, states = List<Bool>()
-  for now in 0..cycles {
+  var back_on = 0, is_rotas_pause = false, states = List<Bool>(), heated = 0, last_heated = 0
+  for now in 0..had_power.size {
+    if now > back_on and had_power[now] { (heated, last_heated) = (heated + 1, now) }
+    if now - last_heated > longest_pause { heated = 0 }
     if heard.get(now) is some(:rota(rota))
         and rota.first_group <= group < rota.first_group + rota.groups {
       ageless = Rota { ..rota, age_seconds: 0 }
@@ -72,7 +75,7 @@ fn model(settings: Settings, heard: Map<Int, Heard>, cycles: Int) -> List<Bool> 
       }
     }
 
-    if now >= back_on + 60 * Int(settings.min_heating_seconds) {
+    if heated >= 60 * Int(settings.min_heating_seconds) {
       var end = now
       while followed is some(rota) and is_turn(rota, group, (end - began) / 60) { end += 1 }
       is_rotas_pause = end > now
@@ -83,16 +86,16 @@ fn model(settings: Settings, heard: Map<Int, Heard>, cycles: Int) -> List<Bool> 
         (end, last_obeyed) = (now + 60 * Int(order.pause_seconds), order)
       }
 
-      if end > now { back_on = min(end, now + longest_pause) }
+      if end > now { (back_on, heated) = (min(end, now + longest_pause), 0) }
     }
 
-    states.push(now == 0 or now >= back_on)
+    states.push(now >= back_on)
   }
 
   states
 }
 
-test "a listener agrees with the model, on any mix of rotas, orders, copies and damage" (
+test "a listener agrees with the model, on any mix of rotas, orders, copies, damage and outages" (
   sendings: Sendings,
   max_pause_seconds: Short,
   min_heating_seconds: Short,
@@ -124,6 +127,7 @@ test "a listener agrees with the model when it catches up in a pause" (
 
 fn expect_agreement(sendings: [Sending], max_pause_seconds: Seconds, min_heating_seconds: Seconds) {
   var marks = List.filled(60, false), heard = Map<Int, Heard>(), last_sent: SmallRota? = none
+  var outages = List<(Int, Int)>()
   for sending in sendings {
     match sending {
       :order(group, serial, pause_seconds) => {
@@ -149,13 +153,27 @@ fn expect_agreement(sendings: [Sending], max_pause_seconds: Seconds, min_heating
       }
       :wait(seconds) => marks.grow_by(60 * Int(seconds), false)
       :slip(cycles) => marks.grow_by(cycles, false)
+      :outage(seconds) => {
+        // It has a second of plain wave on either side, so that it hides no marks.
+        outages.push((marks.size + 60, marks.size + 60 + 60 * Int(seconds)))
+        marks.grow_by(60 * (Int(seconds) + 2), false)
+      }
     }
   }
 
   marks.grow_by(60 * 60, false)
   var generator = Generator(1020, 20_000)
   generator.noise = 200
-  wave = marks.map(is_marked => generator.play([is_marked]))
+  var wave = marks.map(is_marked => generator.play([is_marked]))
+
+  // The clock's first whole cycle is the wave's second. After an outage it's the third, and 48 good
+  // cycles don't count.
+  var had_power = List.filled_by(marks.size, now => now >= 2)
+  for (start, end) in outages {
+    for edit samples in wave[start..end] { samples.fill(0) }
+    had_power[start..end + 3 + 48].fill(false)
+  }
+
   for group in [u8(1), 3] {
     settings = Settings {
       group,
@@ -166,7 +184,7 @@ fn expect_agreement(sendings: [Sending], max_pause_seconds: Seconds, min_heating
     }
 
     var listener = Listener(settings), is_relay_on = true
-    for at, is_on in model(settings, heard, marks.size) {
+    for at, is_on in model(settings, heard, had_power) {
       listener.feed(wave[at], decision => { is_relay_on = decision.is_on })
       expect is_relay_on == is_on
     }
