@@ -3,17 +3,19 @@
 
 must not panic
 
-// The energies of the last two cycles. A cycle that wasn't steady has 0, which fails both limits
-// of a dip.
-pub type MarkFinder { before: u64, middle: u64 }
+// The last cycle's energy, and whether that was a dip from the cycle before. A cycle that wasn't
+// steady has 0, which fails both limits of a dip. The energy is in two halves, since a u64 would be
+// padded, and take a listener over 100 bytes.
+pub type MarkFinder { high: u32, low: u32, has_dipped: Bool }
 
-pub fn MarkFinder.new() -> MarkFinder { MarkFinder { before: 0, middle: 0 } }
+pub fn MarkFinder.new() -> MarkFinder { MarkFinder { high: 0, low: 0, has_dipped: false } }
 
 // Takes a cycle's energy, and returns whether the cycle before it was marked.
 pub fn MarkFinder.push(edit self, energy: u64?) -> Bool {
+  middle = (u64(@high) << 32) + @low
   after = energy else 0
-  is_marked = is_dip(@middle, @before) and is_dip(@middle, after)
-  (@before, @middle) = (@middle, after)
+  is_marked = @has_dipped and is_dip(middle, after)
+  (@high, @low, @has_dipped) = (u32(after >> 32), u32.wrap(after), is_dip(after, middle))
   is_marked
 }
 

@@ -40,8 +40,8 @@ pub data Decision { at: Size, is_on: Bool }
 // The small parts come last, where they need no padding.
 pub type Listener {
   internal readonly clock: CycleClock,
-  internal readonly finder: MarkFinder,
   internal readonly reader: Reader,
+  internal readonly finder: MarkFinder,
   internal readonly heater: Heater,
   internal readonly meter: PowerMeter,
 }
