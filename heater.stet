@@ -13,17 +13,22 @@ pub data Policy { group: u8, max_pause_seconds: Seconds, min_heating_seconds: Se
 pub type State = on | off | off_for_turn
 
 // `cycles_left` counts down a pause while the heater is off, and the minimum heating time while
-// it's on. The fields are in order of size, and don't include a whole Policy, since any padding
-// would take a listener over 100 bytes.
+// it's on. `cycles_cold` counts those that it has been on since one last heated it, up to the
+// maximum. It can leave out a pause, since the whole minimum follows that anyway.
+//
+// The fields are in order of size, and don't include a whole Policy, since any padding would take a
+// listener over 100 bytes.
 pub type Heater {
   pub readonly turns: Turns,
   pub readonly cycles_left: u32,
+  pub readonly cycles_cold: u32,
   pub readonly last_obeyed: Order?,
   max_pause_seconds: Seconds,
   min_heating_seconds: Seconds,
   group: u8,
   pub readonly state: State,
 }
+  claim @state != :on or @cycles_left <= cycles_in(@min_heating_seconds)
   claim @state == :on or 1 <= @cycles_left <= cycles_in(@max_pause_seconds)
 
 // The device may have been restarted in a pause, so it starts by owing the minimum heating time.
@@ -32,6 +37,7 @@ pub fn Heater.new(policy: Policy) -> Heater {
   Heater {
     turns: Turns(),
     cycles_left: cycles_in(min_heating_seconds),
+    cycles_cold: 0,
     last_obeyed: none,
     max_pause_seconds,
     min_heating_seconds,
@@ -57,7 +63,7 @@ pub fn Heater.count_cycle(edit self, had_power: Bool) {
 
   @turns.count_cycle()
   if @is_on() {
-    if had_power and @cycles_left > 0 { @cycles_left -= 1 }
+    @count_heating(had_power)
   } else if @cycles_left > 1 {
     @cycles_left -= 1
   } else {
@@ -106,10 +112,24 @@ pub fn Heater.take_turn(edit self) {
   if @is_warm() and @turns.cycles_to_pause() is some(cycles) { @pause(cycles, :off_for_turn) }
 }
 
+// Going without heat for longer than the maximum is as bad for the pipe as any pause.
+fn Heater.count_heating(edit self, had_power: Bool) {
+  require @is_on()
+
+  if had_power {
+    @cycles_cold = 0
+    if @cycles_left > 0 { @cycles_left -= 1 }
+  } else if @cycles_cold < cycles_in(@max_pause_seconds) {
+    @cycles_cold += 1
+  } else {
+    @cycles_left = cycles_in(@min_heating_seconds)
+  }
+}
+
 fn Heater.is_warm(self) -> Bool { @is_on() and @cycles_left == 0 }
 
 fn Heater.pause(edit self, cycles: u32, state: State) {
-  require cycles >= 1
+  require cycles >= 1, state != :on
 
   @cycles_left = min(cycles, cycles_in(@max_pause_seconds))
   @state = state

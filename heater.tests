@@ -87,3 +87,23 @@ test "a late copy doesn't start the pause again, even after other groups' orders
   heater.consider(order_for(3, 1, 5))
   expect heater.is_on()
 }
+
+test "a heater owes its whole minimum again just when its maximum has passed without heat" {
+  heated = each(240, 100)
+  (cold, owed) = each((600, 240 - heated), (601, 240), (100_000, 240))
+  var heater = Heater(policy)
+  heater.run(heated)
+  heater.run(cold, had_power: false)
+  expect heater.cycles_left == owed
+}
+
+test "short outages don't add up, if a cycle heats between them" {
+  var heater = warm_heater()
+  for _ in 0..3 {
+    heater.run(600, had_power: false)
+    heater.run(1)
+  }
+
+  heater.consider(order_for(3, 1, 5))
+  expect not heater.is_on()
+}

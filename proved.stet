@@ -28,6 +28,9 @@ pub fn pipe_is_kept_warm(policy: Policy, events: [Event]) -> Bool {
       cycles_off + heater.cycles_left <= longest_pause
     }
 
+    // Whenever there's heat to lose, the heater knows how long it has gone without.
+    invariant cycles_heated == 0 or heater.is_on() and heater.cycles_cold == cycles_cold
+
     was_on = heater.is_on()
     match event {
       :cycle(had_power) => {
@@ -323,6 +326,7 @@ pub fn relay_obeys_its_commands(settings: Settings, samples: [i16]) -> Bool {
       cycles_heated == 0 and listener.heater.cycles_left == pause_left
     }
 
+    invariant cycles_heated == 0 or listener.heater.cycles_cold == cycles_cold
     invariant is_rotas_pause == (listener.heater.state == :off_for_turn)
     invariant if is_rotas_pause { pause_left <= calendar.cycles_to_pause() }
 
@@ -454,7 +458,18 @@ fn heater_after(heater: Heater, seen: Seen) -> Heater {
     heater.cycles_left - 1
   }
 
+  spec is_cold = not seen.had_power and heater.cycles_cold >= longest
+  spec owed = if is_cold {
+    60 * policy.min_heating_seconds
+  } else {
+    heater.cycles_left - Int(seen.had_power)
+  }
+
   claim result.policy() == policy and result.turns == turns
+  claim if heater.is_on() and not is_cold {
+    result.cycles_cold == if seen.had_power { 0 } else { heater.cycles_cold + 1 }
+  }
+
   claim if not heater.is_on() {
     state
       == if pause_left > 0 {
@@ -462,8 +477,8 @@ fn heater_after(heater: Heater, seen: Seen) -> Heater {
       } else {
         (State.on, 60 * policy.min_heating_seconds, heater.last_obeyed)
       }
-  } else if heater.cycles_left > Int(seen.had_power) {
-    state == (State.on, heater.cycles_left - Int(seen.had_power), heater.last_obeyed)
+  } else if owed > 0 {
+    state == (State.on, owed, heater.last_obeyed)
   } else if turns.cycles_to_pause() is some(cycles) {
     state == (State.off_for_turn, min(Int(cycles), longest), heater.last_obeyed)
   } else if seen.command is some(:order(order))
@@ -518,7 +533,7 @@ spec fn heating_in(listener: Listener, sample: i16) -> Int {
   next = listener.step(sample)
   is_counted = listener.is_heater_on()
     and listener.heater.cycles_left > 0
-    and (not next.is_heater_on() or next.heater.cycles_left != listener.heater.cycles_left)
+    and (not next.is_heater_on() or next.heater.cycles_left < listener.heater.cycles_left)
   if is_counted { listener.clock.elapsed / 256 + 1 } else { 0 }
 }
 
