@@ -1,0 +1,112 @@
+// README.md's limits on ripple, flicker and random noise.
+import math { tau }
+import random
+
+import ../generator { Generator }
+import ../helpers { three_groups }
+import ../powerline { Listener, Order, Rota, Settings, marks_for, marks_for_rota }
+
+// The four kinds of roughness are fractions of the wave's height.
+data Line {
+  sample_rate: Int,
+  peak: Int = 20_000,
+  // It's negative if the sensor is wired backward.
+  height: Int = 20_000,
+  hertz: F64 = 60.0,
+  drifts_to: F64 = 60.0,
+  ripple: F64 = 0.0,
+  ripple_hertz: F64 = 0.0,
+  flicker: F64 = 0.0,
+  even_noise: F64 = 0.0,
+  gaussian_noise: F64 = 0.0,
+  // The line is dead for this many cycles half a second into the pause, and maybe in the command.
+  dead_cycles: Int = 0,
+  is_command_hit: Bool = false,
+  seed: Int = 0,
+}
+
+fn to_count(voltage: F64) -> Int { voltage.round().to_int() else panic("a voltage is finite") }
+
+// Sends a command for a pause. Returns how many cycles too long that was, or none if there wasn't
+// one.
+fn Line.pause_error(self, command: [Bool], seconds: Int) -> Int? {
+  var rng = random.new(@seed), generator = Generator(@sample_rate, @height, @hertz)
+  generator.target_hertz = @drifts_to
+  var samples = List<i16>(), starts = List<Int>()
+  marks = List.filled(60, false) + command + List.filled(60 * seconds + 30, false)
+  for cycle, is_marked in marks {
+    generator.peak = F64(@height) * (1.0 + if cycle % 2 == 0 { @flicker } else { -@flicker })
+    starts.push(samples.size)
+    samples.append(generator.play([is_marked]))
+  }
+
+  var dropouts: List<Int> = [60 + command.size + 30]
+  if @is_command_hit { dropouts.push(60 + rng.below(command.size - 5)) }
+  for cycle in dropouts {
+    into = rng.below(@sample_rate / 70)
+    samples[starts[cycle] + into..starts[cycle + @dead_cycles] + into].fill(0)
+  }
+
+  (height, phase) = (F64(@height.abs()), rng.float())
+  even = to_count((@even_noise * height).floor())
+  for at in 0..samples.size {
+    ripple = @ripple * (tau * (phase + @ripple_hertz * F64(at) / F64(@sample_rate))).sin()
+    extra =
+      to_count(height * (ripple + @gaussian_noise * rng.normal())) + rng.below(2 * even + 1) - even
+    samples[at] = i16((Int(samples[at]) + extra).clamp(-32_768, 32_767))
+  }
+
+  var listener = Listener(Settings {
+    group: 1,
+    max_pause_seconds: 600,
+    min_heating_seconds: 1,
+    sample_rate: u32(@sample_rate),
+    peak: i16(@peak),
+  })
+
+  var changes = List<Int>()
+  listener.feed(
+    samples,
+    decision => changes.push(starts.partition_point(at => at <= decision.at + @sample_rate / 280)),
+  )
+  if changes.is_empty() { return none }
+  [off, on] = changes else panic("there should be one pause")
+  on - off - 60 * seconds
+}
+
+fn Line.order_error(self, seconds: u16 = 2) -> Int? {
+  @pause_error(
+    marks_for(Order { group: 1, serial: u8.wrap(@seed), pause_seconds: seconds }),
+    seconds,
+  )
+}
+
+fn Line.rota_error(self) -> Int? {
+  rota = Rota { ..three_groups, serial: @seed % 256, turn_seconds: 2, rounds: 1 }
+  @pause_error(marks_for_rota(rota) else panic("the rota is within the limits"), 2)
+}
+
+test "an order is obeyed through a ripple of 1%" {
+  line = Line {
+    sample_rate: each(1000, 2000),
+    ripple: 0.01,
+    ripple_hertz: each(25.0, 30.0, 45.0, 90.0),
+  }
+
+  for seed in 0..40 { expect Line { ..line, seed }.order_error() == 0 }
+}
+
+test "an order is obeyed through flicker of 0.5%" {
+  expect Line { sample_rate: 2000, flicker: each(0.005, -0.005) }.order_error() == 0
+}
+
+test "a rota is taken up through even noise of 1%, on a low wave at the lowest sample rate" {
+  for seed in 0..200 {
+    expect Line { sample_rate: 1000, height: 10_000, even_noise: 0.01, seed }.rota_error() == 0
+  }
+}
+
+test "a pause keeps its length through Gaussian noise of 5% and two dead cycles" {
+  line = Line { sample_rate: 48_000, gaussian_noise: 0.05, dead_cycles: 2, seed: each(0..10) }
+  expect line.order_error(seconds: 10) == 0
+}
