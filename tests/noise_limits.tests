@@ -110,3 +110,17 @@ test "a pause keeps its length through Gaussian noise of 5% and two dead cycles"
   line = Line { sample_rate: 48_000, gaussian_noise: 0.05, dead_cycles: 2, seed: each(0..10) }
   expect line.order_error(seconds: 10) == 0
 }
+
+test "the ticket's rough lines, which README.md allows, get their pauses" {
+  line = each(
+    Line { sample_rate: 2000, ripple: 0.02, ripple_hertz: 45.0 },
+    Line { sample_rate: 2000, flicker: 0.011 },
+    Line { sample_rate: 1000, peak: 100, height: 50, even_noise: 0.02 },
+    Line { sample_rate: 1000, height: 10_000, even_noise: 0.02 },
+    Line { sample_rate: 48_000, gaussian_noise: 0.1, dead_cycles: 2 },
+  )
+
+  for seed in 0..if line.sample_rate == 48_000 { 5 } else { 100 } {
+    expect Line { ..line, seed }.rota_error() == 0
+  }
+}
