@@ -124,3 +124,66 @@ test "the ticket's rough lines, which README.md allows, get their pauses" {
     expect Line { ..line, seed }.rota_error() == 0
   }
 }
+
+// The most of each kind of roughness that README.md allows on a line, if it has no other.
+fn Line.limits(self) -> Line {
+  Line { ..self, ripple: 0.02, flicker: 0.02, even_noise: 0.02, gaussian_noise: 0.02 }
+}
+
+// Often an end of the range, since that's where a limit is likeliest to be wrong.
+fn draw(edit rng: random.Rng, low: Int, high: Int) -> Int {
+  match rng.below(4) {
+    0 => low
+    1 => high
+    else => low + rng.below(high - low + 1)
+  }
+}
+
+// Any wave that README.md allows, with one kind of roughness at its limit, or two that share it.
+fn line_at_limits(sample_rate: Int, seed: Int) -> Line {
+  var rng = random.new(seed)
+  (low, high) = [(64, 399), (400, 1999), (2000, 21_844)][rng.below(3)]
+  peak = draw(edit rng, low, high)
+  height = if rng.below(3) == 0 { peak } else { draw(edit rng, peak.ceil_div(2), peak * 3 / 2) }
+  hertz = if rng.below(3) == 0 { 60.0 } else { F64(draw(edit rng, 5000, 7000)) / 100.0 }
+  line = Line {
+    sample_rate,
+    peak,
+    height: if rng.below(2) == 0 { height } else { -height },
+    hertz,
+    drifts_to: if rng.below(2) == 0 { hertz } else { F64(draw(edit rng, 50, 70)) },
+    // A ripple does most harm at a little over half the wave's frequency.
+    ripple_hertz: F64(if rng.below(2) == 0 { draw(edit rng, 25, 45) } else { rng.below(1000) }),
+    dead_cycles: draw(edit rng, 0, 4),
+    is_command_hit: true,
+    seed,
+  }
+
+  var shares = [0.0; 4]
+  share = rng.float()
+  shares[rng.below(4)] += share
+  shares[rng.below(4)] += 1.0 - share
+  most = line.limits()
+  Line {
+    ..line,
+    ripple: shares[0] * most.ripple,
+    flicker: shares[1] * most.flicker,
+    even_noise: shares[2] * most.even_noise,
+    gaussian_noise: shares[3] * most.gaussian_noise,
+  }
+}
+
+type LowRate = Int where 1000 <= it <= 2500
+
+test "within the limits, commands are obeyed and pauses keep their length" (
+  sample_rate: LowRate,
+  seed: u32,
+) {
+  line = line_at_limits(sample_rate, seed)
+  expect line.order_error() == 0 and line.rota_error() == 0
+}
+
+test "the same goes for higher sample rates" {
+  (sample_rate, lines) = each((8000, 100), (48_000, 30), (1_000_000, 2))
+  for seed in 0..lines { expect line_at_limits(sample_rate, seed).rota_error() == 0 }
+}
