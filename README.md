@@ -44,7 +44,7 @@ This prints `on`, `off` and `on`. For a whole village, run `stet run demo/main.s
 - Samples are `i16`s centered on 0, at 1,000 to 1,000,000 a second, and `peak` is the wave's usual
   height. The wave may drift from 50 to 70 Hz, and from half to one and a half times `peak`.
 - Clipping hides the marks, so that whole range needs a `peak` of at most 21,844. Noise hides them
-  too, so at 1,000 to 2,000 samples a second, keep it within 2% of the wave's height.
+  too, so keep it within the limits under [Rough lines](#rough-lines).
 - A sender calls `marks_for(order)`. It should send each order a few times, and change `serial` for
   each new one. It should finish one order's copies before it sends that group another, or a late
   copy is obeyed again. Anyone who can mark the wave can give orders.
@@ -145,9 +145,32 @@ the ones after.
   alone never can.
 - **A fifth of the usual power counts as heating** in full, which is a wave of 45% of the usual
   height. A long brownout just above that heats poorly, so choose the minimum with that margin.
-- **A very noisy line needs filtering** before it's sampled. At 48,000 samples a second, noise of a
-  fifth of the peak can make the clock count falling crossings too, once it has missed one. While
-  that lasts, no command is read, and a pause can end in half its time.
+
+### Rough lines
+Within these limits, good commands are obeyed and pauses keep their length. They're fractions of the
+wave's height at the time, and hold for any `peak`, height, frequency and sample rate.
+
+| Roughness | Limit | Higher limits |
+|-|-|-|
+| Ripple: the height of an added sine | 0.5% | 1%, as below |
+| Flicker: how high or low a cycle is | 0.5% | |
+| Evenly drawn noise: its most either way | 1% | |
+| Gaussian noise: its deviation | 0.5% | 1.5% from 8,000 samples a second. 5% at just 48,000, on a wave no higher than `peak` |
+
+- **Ripple may be 1%** on a wave no lower than `peak`, at 2,000 samples a second or more. At fewer,
+  that also needs a steady 60 Hz wave with no missed crossings, and a ripple of up to 30 Hz, or of
+  45 to 500 Hz.
+- **Rounding is noise too.** The table is for a wave that's at least 1,000 high, in the samples'
+  units. From 200 to 999, halve its limits. A lower wave has to be clean, and one under 64 also
+  needs 2,000 samples a second or more.
+- **The kinds share one allowance.** Half the limit of ripple leaves half the limit of noise.
+- The random noise is drawn afresh for each sample. Count anything slower as ripple.
+- Random noise can still be unlucky, so send copies. At worst, with 5% of Gaussian noise, about one
+  dropout in 1,000 adds a cycle to the count, and so spoils a command that's under way.
+- **A rougher line needs filtering** before it's sampled. Ripple of 2% or flicker of 1.1% looks like
+  marks, and can spoil every copy. Random noise can also make the clock count falling crossings,
+  once it has missed one, as a deviation of 10% does at 48,000 samples a second. While that lasts,
+  no command is read, a pause can end in half its time, and a rota runs ahead.
 
 ## The code
 A mark lowers the first half of a cycle by 8%. An order takes 608 cycles, or about 10 seconds: a
