@@ -11,10 +11,11 @@
 3. Every pause ends by itself within my maximum, whatever mix of rotas, orders, copies and damage
    arrives, and even if the wave disappears.
 4. After a pause, my heater gets its minimum heating time, whatever is ordered. A dead line,
-   noise and a very low wave aren't heating.
+   noise and a very low wave aren't heating. After going without heat for longer than my maximum,
+   it gets that minimum before any pause too.
 5. No command extends a pause, whether it's a copy or a new one.
-6. A good command for my group is obeyed once the heater has had its time, even if the frequency
-   drifts or a crossing is missed.
+6. A good command for my group, on a line within README.md's limits, is obeyed once the heater has
+   had its time, even if the frequency drifts or a crossing is missed.
 7. The decoder uses integers and under 100 bytes, and no samples can crash it.
 8. A rota never has my heater off outside my group's turns in it, or after its last round. After a
    catch-up, those fall where the copy says.
@@ -22,6 +23,7 @@
 10. No copy ever moves a listener back in its rota, or restarts one that has ended.
 11. Listeners that were behind, and hear the same copy, agree on the turns from then on, to the
     cycle.
+12. Within README.md's limits, a spike, ringing or noise in an outage doesn't shift my turns.
 
 ## Other rules
 - An order that's refused isn't saved for later, but a later copy of it can still be obeyed.
@@ -30,8 +32,11 @@
   had a fifth of the usual power. So an outage, a very low wave or a missed crossing lengthens the
   minimum heating time, and never the pause.
 - Noise can pass for a cycle, so no cycle counts on a line where over a third keep failing that
-  test. After an outage of half a second or more, the first 48 good cycles don't count. A few
-  cycles of noise may count just after the line dies, or the listener starts.
+  test. After an outage of half a second or more, the first 48 good cycles don't count, and the
+  clock takes two to six cycles to find the wave before those. A few cycles of noise may count just
+  after the line dies, or the listener starts.
+- The cycles that don't count are time without heat too, so an outage can be up to a second short of
+  the maximum and still make a heater owe its minimum.
 - A command takes effect one cycle after it ends, since a mark is judged by the cycle after it.
 - Only a catch-up ends a pause early, and only one that a turn of the same rota started. If it lands
   outside the group's turns, the pause ends at once. Otherwise it ends with those turns, or at its

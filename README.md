@@ -40,6 +40,8 @@ This prints `on`, `off` and `on`. For a whole village, run `stet run demo/main.s
   which it changed.
 - **A second is 60 cycles,** as on a plug-in clock, so times stretch by a fifth at 50 Hz.
 - Heating counts only while there's a steady wave with a fifth of the usual power or more.
+- **After a long outage, a heater heats first.** Once more than its maximum pause has passed without
+  a cycle that counts as heating, it owes its whole minimum again, before any order or turn.
 - **Keep feeding it when the line is dead.** The samples are its only clock.
 - Samples are `i16`s centered on 0, at 1,000 to 1,000,000 a second, and `peak` is the wave's usual
   height. The wave may drift from 50 to 70 Hz, and from half to one and a half times `peak`.
@@ -133,11 +135,9 @@ the ones after.
   up, and changes nothing once that one has ended. A late copy of an earlier rota replaces the
   current one.
 - **A listener that has run ahead still needs a new serial number,** since a copy that's behind it
-  may just be an old one. On a dead line, each listener counts at the last frequency that it
-  measured. Even after a steady wave, ten minutes without power left them up to 4 s apart at 1,000
-  samples a second, and 0.3 s at 48,000, and some can be ahead. So can all of them, if the generator
-  sped up before it died, or a copy's age was too great. Send the rota with a new serial number and
-  its current age to put those right.
+  may just be an old one. Some can be a little ahead after any [outage](#outages). So can all of
+  them, if the generator sped up before it died, or a copy's age was too great. Send the rota with a
+  new serial number and its current age to put those right.
 - **A new listener heats first,** since it may have been restarted in a pause. After a blackout that
   restarts them all, the village can't shed any heater for the minimum heating time.
 - **A checksum can't catch all damage.** Damage that neatly rewrites six or more bits can spell
@@ -145,6 +145,25 @@ the ones after.
   alone never can.
 - **A fifth of the usual power counts as heating** in full, which is a wave of 45% of the usual
   height. A long brownout just above that heats poorly, so choose the minimum with that margin.
+
+### Outages
+On a dead line, a listener counts at the wave's mean frequency over its last half second or so.
+If the wave had been steady for a few seconds, **ten minutes without power shift its turns by at most
+2 s,** wherever in a cycle it's cut. That's 3 s with fewer than 2,000 samples a second, if the wave
+was over 5 Hz from 60. The error grows with the outage, and is about 0.1 s at 48,000 samples a
+second. The dead line may have all of these:
+- Noise whose deviation is up to 15% of `peak`.
+- Ringing at any frequency, which starts no higher than the wave, and has a time constant of up to
+  20 ms.
+- A spike as the power fails, and up to one a second after that, of up to 1.5 times `peak`.
+
+**A wave under 30% of the usual height counts as dead,** since it can't be told from such noise. One
+of 40% or more is counted, and one in between may be. Noise or hum with more than a ninth of the
+usual power can pass for a wave, and throw the count out by minutes.
+
+An outage is timed in cycles too, so it seems shorter after the generator has run down. Until it
+passes the maximum, it changes nothing, and a turn's pause can start in it. So a pipe can go without
+heat for twice the maximum, and longer if the power is still off when that pause ends.
 
 ### Rough lines
 Within these limits, good commands are obeyed and pauses keep their length. They're fractions of the
@@ -200,11 +219,13 @@ These hold for a `Listener` with any settings and any samples, and a relay that 
 follows its decisions. They're stated in proved.stet.
 
 **Pauses, turns and ages are in cycles as the listener counts them.** It isn't proved that its count
-keeps up with the wave, or with other listeners. After an outage it can be minutes out, and so can
-its turns and the end of its last round.
+keeps up with the wave, or with other listeners. After a generator has run down, or beyond the limits
+above, it can be minutes out, and so can its turns and the end of its last round.
 - Once the heater has had its minimum of powered cycles, it goes off in its group's turn. Outside
   its turns, it goes off for a good order for its group, unless that's a copy of the last one
   obeyed. Nothing else turns it off.
+- That minimum is counted afresh after each pause, and whenever more than the maximum has passed
+  without a powered cycle. Nothing else starts it again.
 - It stays off until its consecutive turns end, or for as long as was ordered, and at most for the
   maximum. Only catching up with the rota that paused it can move that end, and only to an earlier
   cycle: where its turns now end, or at once if it's no longer its turn.
@@ -256,8 +277,10 @@ real time as was asked.
 - That the clock finds a real wave's crossings, so that its cycles are steady and its marks get
   through. This is tested with drift, noise, harmonics, clipping, dropouts and a reversed sensor,
   and against a plain version.
-- That the clock keeps counting at its last frequency on a dead line. This is tested only on a quiet
-  one. Noise there can throw the count out by minutes, as REVIEWS.md shows.
+- That commands are obeyed and pauses keep their length on a rough line. This is tested on lines
+  that are drawn at the limits above, mostly at 1,000 to 2,500 samples a second.
+- That the clock keeps time on a dead line, and where a low wave counts as dead. This is tested with
+  drawn noise, ringing and spikes at those rates, and with fixed ones at 48,000 and 1,000,000.
 - That noise on a dead line or a very low wave doesn't count as heating, apart from a few cycles at
   first. This rests on odds, and is tested with Gaussian noise of any loudness at 1,000 to 2,500
   samples a second. A steady hum with a fifth of the usual power would count.
