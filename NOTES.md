@@ -1,9 +1,9 @@
 # Notes
 
 ## Open questions
-- **May a catch-up end a pause early?** The ticket doesn't say what becomes of a pause under way,
-  and until now no command ended one early. But keeping its end would leave the heater off after its
-  turn, or after the last round, against rule 8. So the rota's own pause is cut to fit its turns.
+- **Should an outage that's still under the maximum count against a pause that starts in it?** The
+  ticket says that a shorter outage changes nothing, so it doesn't. But 590 s without power and then
+  a turn's pause of 600 s leave a pipe cold for 1,190 s, though its maximum is 600.
 
 ## Rules that must always hold
 1. A damaged command never turns my heater off.
@@ -20,7 +20,8 @@
 8. A rota never has my heater off outside my group's turns in it, or after its last round. After a
    catch-up, those fall where the copy says.
 9. Orders' marks never change, and a listener from before rotas never reads a rota as an order.
-10. No copy ever moves a listener back in its rota, or restarts one that has ended.
+10. No copy of the last rota taken up ever moves a listener back in it, or restarts it once it has
+    ended. Only a rota like that one is a copy, so an earlier one can run again.
 11. Listeners that were behind, and hear the same copy, agree on the turns from then on, to the
     cycle.
 12. Within README.md's limits, a spike, ringing or noise in an outage doesn't shift my turns.
@@ -33,8 +34,8 @@
   minimum heating time, and never the pause.
 - Noise can pass for a cycle, so no cycle counts on a line where over a third keep failing that
   test. After an outage of half a second or more, the first 48 good cycles don't count, and the
-  clock takes two to six cycles to find the wave before those. A few cycles of noise may count just
-  after the line dies, or the listener starts.
+  clock takes two cycles to find the wave before those, or several if it's low. A few cycles of
+  noise may count just after the line dies, or the listener starts.
 - The cycles that don't count are time without heat too, so an outage can be up to a second short of
   the maximum and still make a heater owe its minimum.
 - A command takes effect one cycle after it ends, since a mark is judged by the cycle after it.

@@ -114,15 +114,21 @@ the ones after.
 - **After an outage, send a few copies with the current age,** which includes the outage. A
   generator runs down before it dies, so listeners that kept going have counted slowly. Each one
   that's behind a copy by a cycle or more catches up, and then agrees with those that were
-  restarted. The copy has to say the same as the rota, but for its age.
+  restarted. The copy has to say the same as the rota, but for its age. If the rota has ended by
+  then, give the copies the age of its last second.
+- **Send those copies before any new serial number.** A listener that's behind and paused would
+  otherwise keep the old end of its pause.
 - A listener that catches up doesn't make up the turns that it skips. If it's paused for a turn, it
   comes back on once it's no longer its turn, and never later than it would have. An order's pause
   keeps its end, and so does that of a rota that has been replaced.
+- **Nothing else calls off a pause,** not even canceling its rota. After a mistaken rota or order,
+  only the maximum protects the pipe.
 - **Change `serial` for each new rota.** It then replaces the old one, though a pause under way
   keeps its end. One of 0 rounds cancels it.
 - A listener ignores a rota that leaves its group out, and goes on with the one that it has. So to
   drop a group, cancel its rota first.
 - Orders work during a rota, but one that takes effect just as a turn's pause starts is refused.
+- **A short order can cost a whole turn,** since the minimum heating time follows any pause.
 - Listeners from before rotas ignore them, and still need orders.
 
 ## Limits
@@ -131,9 +137,11 @@ the ones after.
   heating to just over 7. Choose the maximum and the minimum with those margins.
 - **Only the last order obeyed is remembered,** and only until a restart. So A, B and then a late
   copy of A give three pauses, each after the minimum heating time.
-- **The same goes for rotas.** One with the last one's serial number can only make a listener catch
-  up, and changes nothing once that one has ended. A late copy of an earlier rota replaces the
-  current one.
+- **Only a rota like the last one taken up is a copy.** It can only make a listener catch up, and
+  changes nothing once that one has ended. An earlier rota that's sent again is new, so it replaces
+  the current one, and runs again even if it had ended.
+- **The last rota's serial number is remembered until a restart,** however long ago it ended. A
+  different rota with that number is ignored, so a sender has to keep its count when it restarts.
 - **A listener that has run ahead still needs a new serial number,** since a copy that's behind it
   may just be an old one. Some can be a little ahead after any [outage](#outages). So can all of
   them, if the generator sped up before it died, or a copy's age was too great. Send the rota with a
@@ -147,11 +155,11 @@ the ones after.
   height. A long brownout just above that heats poorly, so choose the minimum with that margin.
 
 ### Outages
-On a dead line, a listener counts at the wave's mean frequency over its last half second or so.
-If the wave had been steady for a few seconds, **ten minutes without power shift its turns by at most
-2 s,** wherever in a cycle it's cut. That's 3 s with fewer than 2,000 samples a second, if the wave
-was over 5 Hz from 60. The error grows with the outage, and is about 0.1 s at 48,000 samples a
-second. The dead line may have all of these:
+On a dead line, a listener counts at the wave's mean frequency over its last half second or so. If
+the wave had been steady for a few seconds, **ten minutes without power shift its turns by at most 2
+s,** wherever in a cycle it's cut. A longer outage shifts them more, in proportion. With fewer than
+2,000 samples a second, the limit is 3 s if the wave was over 5 Hz from 60. The dead line may have
+all of these:
 - Noise whose deviation is up to 15% of `peak`.
 - Ringing at any frequency, which starts no higher than the wave, and has a time constant of up to
   20 ms.
@@ -219,8 +227,8 @@ These hold for a `Listener` with any settings and any samples, and a relay that 
 follows its decisions. They're stated in proved.stet.
 
 **Pauses, turns and ages are in cycles as the listener counts them.** It isn't proved that its count
-keeps up with the wave, or with other listeners. After a generator has run down, or beyond the limits
-above, it can be minutes out, and so can its turns and the end of its last round.
+keeps up with the wave, or with other listeners. After a generator has run down, or beyond the
+limits above, it can be minutes out, and so can its turns and the end of its last round.
 - Once the heater has had its minimum of powered cycles, it goes off in its group's turn. Outside
   its turns, it goes off for a good order for its group, unless that's a copy of the last one
   obeyed. Nothing else turns it off.

@@ -1,4 +1,6 @@
 # Reviews
+Bugs 1 and 3 below have since been fixed, and README.md now gives true limits for 2 and 4. The owner
+has answered each question, and README.md has the answers.
 
 ## 2027-01-07, of commit 35e6fd4
 I called the package from a project of my own, with `peak` 20,000 unless it says otherwise. These

@@ -352,3 +352,19 @@ test "a new rota doesn't give a pause back the time that a catch-up cut from it"
   line.send_rota(Rota { ..minute_turns, serial: 2, rounds: 0 }, 40)
   expect pauses(line.wave(), 1) == [(0, 45)]
 }
+
+// README.md gives this as a limit.
+test "an earlier rota runs again after a newer one, even if it had ended" {
+  once = Rota { ..three_groups, rounds: 1 }
+  var line = line_with(once, 200)
+  line.send_rota(Rota { ..once, serial: 2, rounds: 0 }, 80)
+  line.send_rota(once, 100)
+  expect pauses(line.wave(), 2) == [(20, 40), (120, 140)]
+}
+
+test "a copy with the age of the last second ends a rota for a listener that's behind" {
+  wave = line_with_copies([(359, 30)]).wave()
+  expect pauses(wave, 1) == [(0, 30)]
+  expect pauses(wave, 2).is_empty()
+  expect pauses(wave, 3) == [(30, 31)]
+}
