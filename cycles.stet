@@ -25,9 +25,9 @@ const mean_cycles = 24
 // Powers are in 4096ths of the usual wave's.
 const usual_power = 4096
 
-// A wave with a third of the usual height has this much. Noise whose deviation is 15% of the peak
-// has two fifths of it.
-const live_power = usual_power / 9
+// A live line has at least a ninth of that, as a wave with a third of the usual height does. Noise
+// whose deviation is 15% of the peak has a 22nd.
+const live_divisor = 9
 
 // No wave has more, so a huge spike can't make a dead line seem live for long.
 const most_power = 3 * usual_power
@@ -197,19 +197,21 @@ fn CycleClock.bridge(edit self, length: u32, energy: u64, rise_left: u16) {
 fn CycleClock.threshold(self) -> i16 { @peak / 8 }
 
 // Whether there's a wave, given the cycle so far. Its own power shows at once that the line has
-// died, and the mean keeps out noise that happens to be loud for a cycle.
+// died, and the mean keeps out noise that happens to be loud for a cycle. Calling `power_of` here
+// would put a division in the scan's loop.
 fn CycleClock.is_live(self, length: u32, energy: u64) -> Bool {
-  require length >= one_sample, energy < 1 << 46
-
-  @mean_power >= live_power and power_of(length, energy, @peak) >= live_power
+  @mean_power >= usual_power / live_divisor and energy >= usual_energy(length, @peak) / live_divisor
 }
 
 // The usual wave's samples have a mean square of half the peak's.
+fn usual_energy(length: u32, peak: Peak) -> u64 {
+  u64(length / one_sample) * u64(peak) * u64(peak) / 2
+}
+
 fn power_of(length: u32, energy: u64, peak: Peak) -> Power {
   require length >= one_sample, energy < 1 << 46
 
-  usual_energy = Int(length / one_sample) * Int(peak) * Int(peak) / 2
-  u16(min(usual_power * Int(energy) / usual_energy, most_power))
+  u16(min(usual_power * energy / usual_energy(length, peak), most_power))
 }
 
 fn mean_with(mean: Power, latest: Power) -> Power { u16((7 * Int(mean) + Int(latest)) / 8) }

@@ -121,8 +121,9 @@ fn plain_scan(sample_rate: Int, samples: [i16]) -> List<Found> {
     }
 
     energy = carried + cycle.sum(v => v * v)
-    power = min(4096 * energy / (elapsed / 256 * peak * peak / 2), 3 * 4096)
-    is_live = min(power, mean_power) >= 4096 / 9
+    usual = elapsed / 256 * peak * peak / 2
+    power = min(4096 * energy / usual, 3 * 4096)
+    is_live = energy >= usual / 9 and mean_power >= 4096 / 9
     if sample > peak / 8 and not is_live { rise_deadline = -1 }
     if sample > peak / 8 and at <= rise_deadline {
       was_steady = was_seen and (elapsed - period).abs() <= period / 16 + 256
