@@ -546,6 +546,12 @@ proof fn heat_is_real(listener: Listener, sample: i16) {
       and listener.clock.step(sample).tick is not none
   }
 
+  // So what's owed never falls by more than the time that was counted.
+  spec (rate, next) = (listener.clock.sample_rate, listener.step(sample))
+  claim if listener.is_heater_on() and next.is_heater_on() {
+    12 * rate * listener.heater.cycles_left - 12 * rate * next.heater.cycles_left <= 1000 * size
+  }
+
   cycles.steady_cycles_take_time(listener.clock, sample)
 }
 

@@ -32,13 +32,7 @@ proof fn only_the_clock_moves(start: Listener, samples: [i16], used: Int, count:
       and start.changes(samples, used + count) == start.changes(samples, used)
   }
 
-  if count > 0 {
-    only_the_clock_moves(start, samples, used, count - 1)
-    if cycles.waited(before.clock, samples[used..], count) is some(clock) {
-      prove start.after(samples, used + count) == Listener { ..before, clock }
-      prove start.after(samples, used + count - 1).heater == before.heater
-    }
-  }
+  if count > 0 { only_the_clock_moves(start, samples, used, count - 1) }
 }
 
 // A run can be taken up again from where it stopped.
