@@ -156,10 +156,10 @@ the ones after.
 
 ### Outages
 On a dead line, a listener counts at the wave's mean frequency over its last half second or so. If
-the wave had been steady for a few seconds, **ten minutes without power shift its turns by at most 2
-s,** wherever in a cycle it's cut. A longer outage shifts them more, in proportion. With fewer than
-2,000 samples a second, the limit is 3 s if the wave was over 5 Hz from 60. The dead line may have
-all of these:
+the wave had been steady for a few seconds, **ten minutes without power shift its turns by at most
+2 s,** wherever in a cycle it's cut. That's the error in measuring the frequency, so it grows in
+proportion to the outage. With fewer than 2,000 samples a second, the limit is 3 s if the wave was
+over 5 Hz from 60. The dead line may have all of these:
 - Noise whose deviation is up to 15% of `peak`.
 - Ringing at any frequency, which starts no higher than the wave, and has a time constant of up to
   20 ms.
