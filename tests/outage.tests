@@ -4,7 +4,7 @@ import random
 
 import ../generator { Generator }
 import ../powerline { Listener, Order, Rota, Settings, marks_for, marks_for_rota }
-import ./rough_line { hiss }
+import ./line { LowRate, TenthsOfHertz, hiss }
 
 const usual = Settings {
   group: 2,
@@ -154,8 +154,6 @@ test "ringing as the power fails doesn't shift a turn" {
   expect_turn_is_kept(home, List.filled(sample_rate, i16(0)))
 }
 
-type LowRate = Int where 1000 <= it <= 2500
-type TenthsOfHertz = Int where 500 <= it <= 700
 type HeightPercent = Int where 50 <= it <= 150
 type UnclippedPeak = i16 where 128 <= it <= 21_844
 

@@ -1,0 +1,122 @@
+// How the tests of a whole listener play a line and read its pauses. A test records a Line, and
+// then asks what a new listener with some settings would do on it. There are no tests here.
+import random
+
+import ../generator { Generator }
+import ../powerline { Listener, Order, Rota, Settings, marks_for, marks_for_rota }
+
+// Drawn tests use these rates, which are the hardest for the clock and the quickest to simulate.
+pub type LowRate = Int where 1000 <= it <= 2500
+pub type TenthsOfHertz = Int where 500 <= it <= 700
+
+pub type Command = order(Order) | rota(Rota)
+
+pub fn marks_of(command: Command) -> List<Bool> {
+  match command {
+    :order(order) => copy marks_for(order)[..]
+    :rota(rota) => {
+      marks = marks_for_rota(rota) else panic("a test's rota is within the limits")
+      copy marks[..]
+    }
+  }
+}
+
+// A test may change the generator between calls, and may add to the samples or damage them.
+pub type Line {
+  pub generator: Generator,
+  pub samples: List<i16> = [],
+  pub readonly sample_rate: Int,
+  // The sample at which each cycle starts.
+  starts: List<Int> = [],
+}
+
+// The height is negative if the sensor is wired backward. The noise is a share of the height.
+pub fn Line.new(
+  sample_rate: Int = 1920,
+  height: Int = 20_000,
+  hertz: F64 = 60.0,
+  noise_percent: Int = 1,
+  seed: Int = 0,
+) -> Line {
+  var generator = Generator(sample_rate, height, hertz, seed)
+  generator.noise = u16(height.abs() * noise_percent / 100)
+  Line { generator, sample_rate }
+}
+
+// Adds a cycle for each item, which says whether that cycle is marked.
+pub fn Line.play(edit self, marks: [Bool]) {
+  for is_marked in marks {
+    @starts.push(@samples.size)
+    @samples.append(@generator.play([is_marked]))
+  }
+}
+
+pub fn Line.idle(edit self, cycles: Size) { @play(List.filled(cycles, false)) }
+
+pub fn Line.send(edit self, command: Command) { @play(marks_of(command)) }
+
+pub const lead_cycles = 30
+
+// The line after half a second of plain wave, the commands, and then some more plain wave.
+pub fn Line.broadcast(take self, commands: [Command], cycles_after: Size = 130) -> Line {
+  @idle(lead_cycles)
+  for command in commands { @send(command) }
+  @idle(cycles_after)
+  self
+}
+
+// Wipes out the wave from a quarter of a cycle before this cycle's rising crossing, to half a cycle
+// after the last one that's missed.
+pub fn Line.miss_crossings(edit self, cycle: Int, count: Int) {
+  quarter = (@start_of(cycle + 4) - @start_of(cycle)) / 16
+
+  // A reversed wave rises through 0 half a cycle later.
+  delay = if @generator.peak < 0.0 { 2 * quarter } else { 0 }
+  (start, end) = (@start_of(cycle) - quarter, @start_of(cycle + count) - 2 * quarter)
+  @samples[start + delay..end + delay].fill(0)
+}
+
+pub fn Line.start_of(self, cycle: Int) -> Int { @starts[cycle] }
+
+pub fn Line.cycle_at(self, sample: Int) -> Int {
+  @starts.partition_point(start => start <= sample) - 1
+}
+
+// The samples at which a new listener switches its heater, which is off first and then by turns.
+// The listener has the line's sample rate, whatever the settings say.
+pub fn Line.switches(self, settings: Settings, chunk_size: Int = 256) -> List<Int> {
+  var listener = Listener(Settings { ..settings, sample_rate: u32(@sample_rate) })
+  var switches = List<Int>(), now = 0
+  for chunk in @samples.chunks(chunk_size) {
+    listener.feed(chunk, decision => {
+      expect decision.is_on == (switches.size % 2 == 1)
+      switches.push(now + decision.at)
+    })
+
+    expect listener.is_heater_on() == (switches.size % 2 == 0)
+    now += chunk.size
+  }
+
+  switches
+}
+
+// The cycles in which each pause starts and ends. They all have to end.
+pub fn Line.pause_cycles(self, settings: Settings) -> List<(Int, Int)> {
+  cycles = @switches(settings).map(at => @cycle_at(at))
+  expect cycles.size % 2 == 0
+  List.filled_by(cycles.size / 2, n => (cycles[2 * n], cycles[2 * n + 1]))
+}
+
+// How many cycles each pause lasts.
+pub fn Line.pause_lengths(self, settings: Settings) -> List<Int> {
+  @pause_cycles(settings).map(((off, on)) => on - off)
+}
+
+// What a sensor picks up on a dead line. With more smoothing, the noise has fewer high frequencies.
+pub fn hiss(size: Size, deviation: F64, smoothing: F64 = 0.0, seed: Int = 0) -> List<i16> {
+  var rng = random.new(seed), level = 0.0
+  List.filled_by(size, _ => {
+    level = smoothing * level + (1.0 - smoothing * smoothing).sqrt() * deviation * rng.normal()
+    i16(level.to_int_clamped(-32_768, 32_767))
+  })
+}
