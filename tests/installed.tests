@@ -3,7 +3,8 @@
 import random
 
 import ../helpers { RotaSeed, reference_checksum }
-import ../powerline { Order, marks_for, marks_for_rota }
+import ../powerline { Order, marks_for }
+import ./line { marks_of }
 
 // Returns each order that such a listener reads, with the cycle that completed it.
 pub fn read_as_installed(marks: [Bool]) -> List<(Int, Order)> {
@@ -39,17 +40,12 @@ pub fn read_as_installed(marks: [Bool]) -> List<(Int, Order)> {
   orders
 }
 
-fn rota_marks(seed: RotaSeed) -> List<Bool> {
-  marks = marks_for_rota(seed.rota()) else panic("a seed's rota is within the limits")
-  copy marks[..]
-}
-
 test "an installed listener reads the orders on either side of a rota, and nothing else" (
   first: Order,
   seed: RotaSeed,
   last: Order,
 ) {
-  expect read_as_installed(marks_for(first)[..] + rota_marks(seed) + marks_for(last))
+  expect read_as_installed(marks_for(first)[..] + marks_of(:rota(seed.rota())) + marks_for(last))
     == [(607, first), (2295, last)]
 }
 
@@ -59,7 +55,8 @@ test "an installed listener reads nothing in rotas, whatever marks are lost" (
   losses: u32,
 ) {
   var rng = random.new(losses)
-  sent = rota_marks(seed) + List.filled(gap, false) + rota_marks(seed)
+  marks = marks_of(:rota(seed.rota()))
+  sent = marks + List.filled(gap, false) + marks
   for percent in 0..70 {
     expect read_as_installed(sent.map(is_marked => is_marked and rng.below(100) >= percent))
       .is_empty()
@@ -83,7 +80,7 @@ test "an installed listener ignores a rota whose first 48 bits are those of an o
         age: 0,
       }
 
-      marks = rota_marks(seed)
+      marks = marks_of(:rota(seed.rota()))
       expect read_as_installed(marks).is_empty()
 
       // Only the preamble is in the way.

@@ -76,6 +76,9 @@ pub fn Line.miss_crossings(edit self, cycle: Int, count: Int) {
   @samples[start + delay..end + delay].fill(0)
 }
 
+// The number of the next cycle.
+pub fn Line.now(self) -> Int { @starts.size }
+
 pub fn Line.start_of(self, cycle: Int) -> Int { @starts[cycle] }
 
 pub fn Line.cycle_at(self, sample: Int) -> Int {

@@ -2,12 +2,13 @@
 import math { tau }
 import random
 
-import ../generator { Generator }
 import ../helpers { three_groups }
-import ../powerline { Listener, Order, Rota, Settings, marks_for, marks_for_rota }
+import ../powerline { Order, Rota, Settings }
+import ./line { Command, Line, LowRate, marks_of }
 
-// The four kinds of roughness are fractions of the wave's height.
-data Line {
+// The kind of line on which a command is tried. The four kinds of roughness are fractions of the
+// wave's height.
+data Conditions {
   sample_rate: Int,
   peak: Int = 20_000,
   // It's negative if the sensor is wired backward.
@@ -27,26 +28,29 @@ data Line {
 
 fn to_count(voltage: F64) -> Int { voltage.round().to_int() else panic("a voltage is finite") }
 
-// Sends a command for a pause. Returns how many cycles too long that was, or none if there wasn't
-// one.
-fn Line.pause_error(self, command: [Bool], seconds: Int) -> Int? {
-  var rng = random.new(@seed), generator = Generator(@sample_rate, @height, @hertz)
-  generator.target_hertz = @drifts_to
-  var samples = List<i16>(), starts = List<Int>()
+// A second of plain wave, the command, and then enough wave for its pause.
+fn Conditions.line(self, command: [Bool], seconds: Int) -> Line {
+  var rng = random.new(@seed), line = Line(@sample_rate, @height, @hertz, noise_percent: 0)
+  line.generator.target_hertz = @drifts_to
   marks = List.filled(60, false) + command + List.filled(60 * seconds + 30, false)
   for cycle, is_marked in marks {
-    generator.peak = F64(@height) * (1.0 + if cycle % 2 == 0 { @flicker } else { -@flicker })
-    starts.push(samples.size)
-    samples.append(generator.play([is_marked]))
+    line.generator.peak = F64(@height) * (1.0 + if cycle % 2 == 0 { @flicker } else { -@flicker })
+    line.play([is_marked])
   }
 
   var dropouts: List<Int> = [60 + command.size + 30]
   if @is_command_hit { dropouts.push(60 + rng.below(command.size - 5)) }
   for cycle in dropouts {
     into = rng.below(@sample_rate / 70)
-    samples[starts[cycle] + into..starts[cycle + @dead_cycles] + into].fill(0)
+    (start, end) = (line.start_of(cycle) + into, line.start_of(cycle + @dead_cycles) + into)
+    line.samples[start..end].fill(0)
   }
 
+  @add_noise(edit line.samples, edit rng)
+  line
+}
+
+fn Conditions.add_noise(self, edit samples: [i16], edit rng: random.Rng) {
   (height, phase) = (F64(@height.abs()), rng.float())
   even = to_count((@even_noise * height).floor())
   for at in 0..samples.size {
@@ -55,8 +59,13 @@ fn Line.pause_error(self, command: [Bool], seconds: Int) -> Int? {
       to_count(height * (ripple + @gaussian_noise * rng.normal())) + rng.below(2 * even + 1) - even
     samples[at] = i16((Int(samples[at]) + extra).clamp(-32_768, 32_767))
   }
+}
 
-  var listener = Listener(Settings {
+// Sends a command for a pause. Returns how many cycles too long that was, or none if there wasn't
+// one.
+fn Conditions.pause_error(self, command: Command, seconds: Int) -> Int? {
+  line = @line(marks_of(command), seconds)
+  switches = line.switches(Settings {
     group: 1,
     max_pause_seconds: 600,
     min_heating_seconds: 1,
@@ -64,72 +73,73 @@ fn Line.pause_error(self, command: [Bool], seconds: Int) -> Int? {
     peak: i16(@peak),
   })
 
-  var changes = List<Int>()
-  listener.feed(
-    samples,
-    decision => changes.push(starts.partition_point(at => at <= decision.at + @sample_rate / 280)),
-  )
-  if changes.is_empty() { return none }
-  [off, on] = changes else panic("there should be one pause")
-  on - off - 60 * seconds
+  if switches.is_empty() { return none }
+  [off, on] = switches else panic("there should be one pause")
+
+  // Noise can bring a crossing forward into the cycle before, so this allows a quarter of one.
+  early = @sample_rate / 280
+  line.cycle_at(on + early) - line.cycle_at(off + early) - 60 * seconds
 }
 
-fn Line.order_error(self, seconds: u16 = 2) -> Int? {
-  @pause_error(
-    marks_for(Order { group: 1, serial: u8.wrap(@seed), pause_seconds: seconds }),
-    seconds,
-  )
+fn Conditions.order_error(self, seconds: u16 = 2) -> Int? {
+  @pause_error(:order(Order { group: 1, serial: u8.wrap(@seed), pause_seconds: seconds }), seconds)
 }
 
-fn Line.rota_error(self) -> Int? {
-  rota = Rota { ..three_groups, serial: @seed % 256, turn_seconds: 2, rounds: 1 }
-  @pause_error(marks_for_rota(rota) else panic("the rota is within the limits"), 2)
+fn Conditions.rota_error(self) -> Int? {
+  @pause_error(:rota(Rota { ..three_groups, serial: @seed % 256, turn_seconds: 2, rounds: 1 }), 2)
 }
 
 test "an order is obeyed through a ripple of 1%" {
-  line = Line {
+  conditions = Conditions {
     sample_rate: each(1000, 2000),
     ripple: 0.01,
     ripple_hertz: each(25.0, 30.0, 45.0, 90.0),
   }
 
-  for seed in 0..40 { expect Line { ..line, seed }.order_error() == 0 }
+  for seed in 0..40 { expect Conditions { ..conditions, seed }.order_error() == 0 }
 }
 
 test "an order is obeyed through flicker of 0.5%" {
-  expect Line { sample_rate: 2000, flicker: each(0.005, -0.005) }.order_error() == 0
+  expect Conditions { sample_rate: 2000, flicker: each(0.005, -0.005) }.order_error() == 0
 }
 
 test "a rota is taken up through even noise of 1%, on a low wave at the lowest sample rate" {
   for seed in 0..200 {
-    expect Line { sample_rate: 1000, height: 10_000, even_noise: 0.01, seed }.rota_error() == 0
+    expect Conditions { sample_rate: 1000, height: 10_000, even_noise: 0.01, seed }.rota_error()
+      == 0
   }
 }
 
 test "a pause keeps its length through Gaussian noise of 5% and two dead cycles" {
-  line = Line { sample_rate: 48_000, gaussian_noise: 0.05, dead_cycles: 2, seed: each(0..10) }
-  expect line.order_error(seconds: 10) == 0
+  conditions = Conditions {
+    sample_rate: 48_000,
+    gaussian_noise: 0.05,
+    dead_cycles: 2,
+    seed: each(0..10),
+  }
+
+  expect conditions.order_error(seconds: 10) == 0
 }
 
 test "beyond the limits, a command may be lost, and loud noise may halve its pause" {
-  line = each(
-    Line { sample_rate: 2000, ripple: 0.02, ripple_hertz: 45.0 },
-    Line { sample_rate: 2000, flicker: 0.011 },
-    Line { sample_rate: 1000, peak: 100, height: 50, even_noise: 0.02 },
-    Line { sample_rate: 1000, height: 10_000, even_noise: 0.02 },
-    Line { sample_rate: 48_000, gaussian_noise: 0.1, dead_cycles: 2 },
+  conditions = each(
+    Conditions { sample_rate: 2000, ripple: 0.02, ripple_hertz: 45.0 },
+    Conditions { sample_rate: 2000, flicker: 0.011 },
+    Conditions { sample_rate: 1000, peak: 100, height: 50, even_noise: 0.02 },
+    Conditions { sample_rate: 1000, height: 10_000, even_noise: 0.02 },
+    Conditions { sample_rate: 48_000, gaussian_noise: 0.1, dead_cycles: 2 },
   )
 
-  for seed in 0..if line.sample_rate == 48_000 { 5 } else { 100 } {
-    if Line { ..line, seed }.rota_error() is some(error) {
+  for seed in 0..if conditions.sample_rate == 48_000 { 5 } else { 100 } {
+    if Conditions { ..conditions, seed }.rota_error() is some(error) {
       // A clock that takes falling crossings for a while can also come out a cycle behind.
-      expect if line.gaussian_noise > 0.0 { -60 <= error <= 1 } else { error == 0 }
+      expect if conditions.gaussian_noise > 0.0 { -60 <= error <= 1 } else { error == 0 }
     }
   }
 }
 
 // The most of each kind of roughness that README.md allows on a line, if it has no other.
-fn Line.limits(self) -> Line {
+fn Conditions.limits(self) -> Conditions {
   height = @height.abs()
   percent = if height >= 1000 { 0.01 } else if height >= 200 { 0.005 } else { 0.0 }
   is_plain = @hertz == 60.0 and @drifts_to == 60.0 and @dead_cycles == 0
@@ -148,7 +158,7 @@ fn Line.limits(self) -> Line {
     0.5
   }
 
-  Line {
+  Conditions {
     ..self,
     ripple: ripple * percent,
     flicker: 0.5 * percent,
@@ -167,7 +177,7 @@ fn draw(edit rng: random.Rng, low: Int, high: Int) -> Int {
 }
 
 // Any wave that README.md allows, with one kind of roughness at its limit, or two that share it.
-fn line_at_limits(sample_rate: Int, seed: Int) -> Line {
+fn drawn_at_limits(sample_rate: Int, seed: Int) -> Conditions {
   var rng = random.new(seed)
   least_height = if sample_rate >= 2000 { 32 } else { 64 }
   (low, high) = [(64, 399), (400, 1999), (2000, 21_844)][rng.below(3)]
@@ -179,7 +189,7 @@ fn line_at_limits(sample_rate: Int, seed: Int) -> Line {
   }
 
   hertz = if rng.below(3) == 0 { 60.0 } else { F64(draw(edit rng, 5000, 7000)) / 100.0 }
-  line = Line {
+  conditions = Conditions {
     sample_rate,
     peak,
     height: if rng.below(2) == 0 { height } else { -height },
@@ -196,9 +206,9 @@ fn line_at_limits(sample_rate: Int, seed: Int) -> Line {
   share = rng.float()
   shares[rng.below(4)] += share
   shares[rng.below(4)] += 1.0 - share
-  most = line.limits()
-  Line {
-    ..line,
+  most = conditions.limits()
+  Conditions {
+    ..conditions,
     ripple: shares[0] * most.ripple,
     flicker: shares[1] * most.flicker,
     even_noise: shares[2] * most.even_noise,
@@ -206,17 +216,15 @@ fn line_at_limits(sample_rate: Int, seed: Int) -> Line {
   }
 }
 
-type LowRate = Int where 1000 <= it <= 2500
-
 test "within the limits, commands are obeyed and pauses keep their length" (
   sample_rate: LowRate,
   seed: u32,
 ) {
-  line = line_at_limits(sample_rate, seed)
-  expect line.order_error() == 0 and line.rota_error() == 0
+  conditions = drawn_at_limits(sample_rate, seed)
+  expect conditions.order_error() == 0 and conditions.rota_error() == 0
 }
 
 test "the same goes for higher sample rates" {
   (sample_rate, lines) = each((8000, 100), (48_000, 30), (1_000_000, 2))
-  for seed in 0..lines { expect line_at_limits(sample_rate, seed).rota_error() == 0 }
+  for seed in 0..lines { expect drawn_at_limits(sample_rate, seed).rota_error() == 0 }
 }

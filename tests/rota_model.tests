@@ -1,9 +1,9 @@
-// A listener against a slow model of one, which is written from the rules in NOTES.md.
+// A listener against a slow model of one, which is written from README.md and NOTES.md.
 import random
 
-import ../generator { Generator }
 import ../helpers { is_turn }
-import ../powerline { Listener, Order, Rota, Seconds, Settings, marks_for, marks_for_rota }
+import ../powerline { Order, Rota, Seconds, Settings }
+import ./line { Command, Line, marks_of }
 
 // Few values make copies and overlaps common.
 type Few = Int where 0 <= it <= 3
@@ -29,7 +29,6 @@ type Sending =
   | outage(Short)
 
 type Sendings = List<Sending> where it.size <= 12
-type Heard = order(Order) | rota(Rota)
 
 fn SmallRota.rota(self) -> Rota {
   groups = 2 + @groups
@@ -44,19 +43,14 @@ fn SmallRota.rota(self) -> Rota {
   }
 }
 
-fn send_rota(edit marks: List<Bool>, edit heard: Map<Int, Heard>, rota: Rota) {
-  marks.extend(marks_for_rota(rota) else panic("a small rota is within the limits"))
-  heard[marks.size + 1] = :rota(rota)
-}
-
-// Whether the heater is on in each cycle, given the cycle in which each command takes effect, and
-// whether the one before each could count as heating.
-fn model(settings: Settings, heard: Map<Int, Heard>, had_power: [Bool]) -> List<Bool> {
+// The cycles in which the heater is switched, given the cycle in which each command takes effect,
+// and whether the one before each could count as heating.
+fn model(settings: Settings, heard: Map<Int, Command>, had_power: [Bool]) -> List<Int> {
   group = Int(settings.group)
   longest_pause = 60 * Int(settings.max_pause_seconds)
   var followed: Rota? = none, began = 0, last_obeyed: Order? = none
 
-  var back_on = 0, is_rotas_pause = false, states = List<Bool>(), heated = 0, last_heated = 0
+  var back_on = 0, is_rotas_pause = false, switches = List<Int>(), heated = 0, last_heated = 0
   for now in 0..had_power.size {
     if now > back_on and had_power[now] { (heated, last_heated) = (heated + 1, now) }
     if now - last_heated > longest_pause { heated = 0 }
@@ -89,10 +83,11 @@ fn model(settings: Settings, heard: Map<Int, Heard>, had_power: [Bool]) -> List<
       if end > now { (back_on, heated) = (min(end, now + longest_pause), 0) }
     }
 
-    states.push(now >= back_on)
+    was_on = switches.size % 2 == 0
+    if was_on != (now >= back_on) { switches.push(now) }
   }
 
-  states
+  switches
 }
 
 test "a listener agrees with the model, on any mix of rotas, orders, copies, damage and outages" (
@@ -125,52 +120,55 @@ test "a listener agrees with the model when it catches up in a pause" (
   expect_agreement(sendings, u16(20 + rng.below(80)), min_heating_seconds)
 }
 
+// Sends a command, and notes the cycle in which it takes effect.
+fn send(edit line: Line, edit heard: Map<Int, Command>, command: Command) {
+  line.send(command)
+  heard[line.now() + 1] = command
+}
+
 fn expect_agreement(sendings: [Sending], max_pause_seconds: Seconds, min_heating_seconds: Seconds) {
-  var marks = List.filled(60, false), heard = Map<Int, Heard>(), last_sent: SmallRota? = none
+  var line = Line(1020), heard = Map<Int, Command>(), last_sent: SmallRota? = none
   var outages = List<(Int, Int)>()
+  line.idle(60)
   for sending in sendings {
     match sending {
       :order(group, serial, pause_seconds) => {
         order = Order { group: u8(group), serial: u8(serial), pause_seconds }
 
         // This makes it take whole seconds, so that it often falls on the start of a turn.
-        marks.grow_by(52, false)
-        marks.extend(marks_for(order))
-        heard[marks.size + 1] = :order(order)
+        line.idle(52)
+        send(edit line, edit heard, :order(order))
       }
       :rota(small) => {
-        send_rota(edit marks, edit heard, small.rota())
+        send(edit line, edit heard, :rota(small.rota()))
         last_sent = small
       }
       :again(age) => if last_sent is some(small) {
-        send_rota(edit marks, edit heard, SmallRota { ..small, age }.rota())
+        send(edit line, edit heard, :rota(SmallRota { ..small, age }.rota()))
       }
       :damaged(small, place) => {
-        var command = marks_for_rota(small.rota()) else panic("a small rota is within the limits")
+        var marks = marks_of(:rota(small.rota()))
         bit = 120 + 12 * (Int(place) % 80)
-        for at in bit..bit + 12 by 2 { command[at] = not command[at] }
-        marks.extend(command)
+        for at in bit..bit + 12 by 2 { marks[at] = not marks[at] }
+        line.play(marks)
       }
-      :wait(seconds) => marks.grow_by(60 * Int(seconds), false)
-      :slip(cycles) => marks.grow_by(cycles, false)
+      :wait(seconds) => line.idle(60 * Int(seconds))
+      :slip(cycles) => line.idle(cycles)
       :outage(seconds) => {
         // It has a second of plain wave on either side, so that it hides no marks.
-        outages.push((marks.size + 60, marks.size + 60 + 60 * Int(seconds)))
-        marks.grow_by(60 * (Int(seconds) + 2), false)
+        outages.push((line.now() + 60, line.now() + 60 + 60 * Int(seconds)))
+        line.idle(60 * (Int(seconds) + 2))
       }
     }
   }
 
-  marks.grow_by(60 * 60, false)
-  var generator = Generator(1020, 20_000)
-  generator.noise = 200
-  var wave = marks.map(is_marked => generator.play([is_marked]))
+  line.idle(60 * 60)
 
   // The clock's first whole cycle is the wave's second. After an outage it's the third, and 48 good
   // cycles don't count.
-  var had_power = List.filled_by(marks.size, now => now >= 2)
+  var had_power = List.filled_by(line.now(), now => now >= 2)
   for (start, end) in outages {
-    for edit samples in wave[start..end] { samples.fill(0) }
+    line.samples[line.start_of(start)..line.start_of(end)].fill(0)
     had_power[start..end + 3 + 48].fill(false)
   }
 
@@ -183,10 +181,6 @@ fn expect_agreement(sendings: [Sending], max_pause_seconds: Seconds, min_heating
       peak: 20_000,
     }
 
-    var listener = Listener(settings), is_relay_on = true
-    for at, is_on in model(settings, heard, had_power) {
-      listener.feed(wave[at], decision => { is_relay_on = decision.is_on })
-      expect is_relay_on == is_on
-    }
+    expect line.switches(settings).map(at => line.cycle_at(at)) == model(settings, heard, had_power)
   }
 }
