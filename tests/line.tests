@@ -22,31 +22,39 @@ pub fn marks_of(command: Command) -> List<Bool> {
 }
 
 // A test may change the generator between calls, and may add to the samples or damage them.
+//
+// Seconds and cycles are counted from second 0, and a second is 60 cycles. Samples are counted from
+// the first.
 pub type Line {
   pub generator: Generator,
   pub samples: List<i16> = [],
+  pub readonly marks: List<Bool> = [],
   pub readonly sample_rate: Int,
+  first_second: Int,
   // The sample at which each cycle starts.
   starts: List<Int> = [],
 }
 
-// The height is negative if the sensor is wired backward. The noise is a share of the height.
+// The height is negative if the sensor is wired backward. The noise is a share of the height. A
+// line that begins before second 0 lets a heater have its heating time by then.
 pub fn Line.new(
   sample_rate: Int = 1920,
   height: Int = 20_000,
   hertz: F64 = 60.0,
   noise_percent: Int = 1,
   seed: Int = 0,
+  first_second: Int = 0,
 ) -> Line {
   var generator = Generator(sample_rate, height, hertz, seed)
   generator.noise = u16(height.abs() * noise_percent / 100)
-  Line { generator, sample_rate }
+  Line { generator, sample_rate, first_second }
 }
 
 // Adds a cycle for each item, which says whether that cycle is marked.
 pub fn Line.play(edit self, marks: [Bool]) {
   for is_marked in marks {
     @starts.push(@samples.size)
+    @marks.push(is_marked)
     @samples.append(@generator.play([is_marked]))
   }
 }
@@ -54,6 +62,26 @@ pub fn Line.play(edit self, marks: [Bool]) {
 pub fn Line.idle(edit self, cycles: Size) { @play(List.filled(cycles, false)) }
 
 pub fn Line.send(edit self, command: Command) { @play(marks_of(command)) }
+
+pub fn Line.idle_until(edit self, second: Int) { @idle(60 * second - @now()) }
+
+// Sends a command so that it takes effect at this second, which is one cycle after it ends.
+pub fn Line.send_at(edit self, second: Int, command: Command, cycles_early: Int = 0) {
+  marks = marks_of(command)
+  @idle(60 * second - cycles_early - 1 - marks.size - @now())
+  @play(marks)
+}
+
+// The line is silent until this second, in real time, and its cycles are numbered as if at 60 Hz.
+pub fn Line.dead_until(edit self, second: Int) {
+  seconds = second - @first_second
+  for cycle in @starts.size..60 * seconds {
+    @starts.push(max(cycle * @sample_rate / 60, @samples.size))
+    @marks.push(false)
+  }
+
+  @samples.grow_to(seconds * @sample_rate, 0)
+}
 
 pub const lead_cycles = 30
 
@@ -77,12 +105,12 @@ pub fn Line.miss_crossings(edit self, cycle: Int, count: Int) {
 }
 
 // The number of the next cycle.
-pub fn Line.now(self) -> Int { @starts.size }
+pub fn Line.now(self) -> Int { 60 * @first_second + @starts.size }
 
-pub fn Line.start_of(self, cycle: Int) -> Int { @starts[cycle] }
+pub fn Line.start_of(self, cycle: Int) -> Int { @starts[cycle - 60 * @first_second] }
 
 pub fn Line.cycle_at(self, sample: Int) -> Int {
-  @starts.partition_point(start => start <= sample) - 1
+  60 * @first_second + @starts.partition_point(start => start <= sample) - 1
 }
 
 // The samples at which a new listener switches its heater, which is off first and then by turns.
@@ -108,6 +136,14 @@ pub fn Line.pause_cycles(self, settings: Settings) -> List<(Int, Int)> {
   cycles = @switches(settings).map(at => @cycle_at(at))
   expect cycles.size % 2 == 0
   List.filled_by(cycles.size / 2, n => (cycles[2 * n], cycles[2 * n + 1]))
+}
+
+// The same in seconds, which have to be right to the cycle.
+pub fn Line.pause_seconds(self, settings: Settings) -> List<(Int, Int)> {
+  @pause_cycles(settings).map(((off, on)) => {
+    expect off % 60 == 0 and on % 60 == 0
+    (off / 60, on / 60)
+  })
 }
 
 // How many cycles each pause lasts.
