@@ -21,7 +21,12 @@ pub fn marks_of(command: Command) -> List<Bool> {
   }
 }
 
-// A test may change the generator between calls, and may add to the samples or damage them.
+// A short stretch that's heard over and over, for `size` samples in all. It comes after the first
+// `at` of a line's own samples.
+type Repeat { at: Int, samples: List<i16>, size: Int }
+
+// A test may change the generator between calls, and may add to the samples or damage them. Those
+// leave out what's repeated, so that hours of line take little time and memory.
 //
 // Seconds and cycles are counted from second 0, and a second is 60 cycles. Samples are counted from
 // the first.
@@ -33,6 +38,7 @@ pub type Line {
   first_second: Int,
   // The sample at which each cycle starts.
   starts: List<Int> = [],
+  repeats: List<Repeat> = [],
 }
 
 // The height is negative if the sensor is wired backward. The noise is a share of the height. A
@@ -53,7 +59,7 @@ pub fn Line.new(
 // Adds a cycle for each item, which says whether that cycle is marked.
 pub fn Line.play(edit self, marks: [Bool]) {
   for is_marked in marks {
-    @starts.push(@samples.size)
+    @starts.push(@size())
     @marks.push(is_marked)
     @samples.append(@generator.play([is_marked]))
   }
@@ -72,15 +78,24 @@ pub fn Line.send_at(edit self, second: Int, command: Command, cycles_early: Int 
   @play(marks)
 }
 
-// The line is silent until this second, in real time, and its cycles are numbered as if at 60 Hz.
-pub fn Line.dead_until(edit self, second: Int) {
-  seconds = second - @first_second
+// Repeats the samples until this second, in real time. Their cycles are numbered as if at 60 Hz.
+pub fn Line.repeat_until(edit self, second: Int, samples: [i16]) {
+  (start, seconds) = (@size(), second - @first_second)
   for cycle in @starts.size..60 * seconds {
-    @starts.push(max(cycle * @sample_rate / 60, @samples.size))
+    @starts.push(max(cycle * @sample_rate / 60, start))
     @marks.push(false)
   }
 
-  @samples.grow_to(seconds * @sample_rate, 0)
+  @repeats.push(Repeat { at: @samples.size, samples, size: seconds * @sample_rate - start })
+}
+
+pub fn Line.dead_until(edit self, second: Int) { @repeat_until(second, [0; 2000]) }
+
+// This is a quick `idle_until` for a steady 60 Hz wave.
+pub fn Line.hold_until(edit self, second: Int) {
+  var steady = Generator(@sample_rate, 0)
+  (steady.peak, steady.noise) = (@generator.peak, @generator.noise)
+  @repeat_until(second, steady.idle(180)[..3 * @sample_rate])
 }
 
 pub const lead_cycles = 30
@@ -113,19 +128,38 @@ pub fn Line.cycle_at(self, sample: Int) -> Int {
   60 * @first_second + @starts.partition_point(start => start <= sample) - 1
 }
 
+fn Line.size(self) -> Int { @samples.size + @repeats.sum(repeat => repeat.size) }
+
+// All the samples in order, with each repeat spelled out.
+fn Line.stretches(self) -> List<[i16]> {
+  var stretches = List<[i16]>(), at = 0
+  for repeat in @repeats {
+    stretches.push(@samples[at..repeat.at])
+    at = repeat.at
+    for done in 0..repeat.size by repeat.samples.size {
+      stretches.push(repeat.samples.first_items(repeat.size - done))
+    }
+  }
+
+  stretches.push(@samples[at..])
+  stretches
+}
+
 // The samples at which a new listener switches its heater, which is off first and then by turns.
 // The listener has the line's sample rate, whatever the settings say.
-pub fn Line.switches(self, settings: Settings, chunk_size: Int = 256) -> List<Int> {
+pub fn Line.switches(self, settings: Settings, chunk_size: Int = 4000) -> List<Int> {
   var listener = Listener(Settings { ..settings, sample_rate: u32(@sample_rate) })
   var switches = List<Int>(), now = 0
-  for chunk in @samples.chunks(chunk_size) {
-    listener.feed(chunk, decision => {
-      expect decision.is_on == (switches.size % 2 == 1)
-      switches.push(now + decision.at)
-    })
+  for stretch in @stretches() {
+    for chunk in stretch.chunks(chunk_size) {
+      listener.feed(chunk, decision => {
+        expect decision.is_on == (switches.size % 2 == 1)
+        switches.push(now + decision.at)
+      })
 
-    expect listener.is_heater_on() == (switches.size % 2 == 0)
-    now += chunk.size
+      expect listener.is_heater_on() == (switches.size % 2 == 0)
+      now += chunk.size
+    }
   }
 
   switches
@@ -149,6 +183,19 @@ pub fn Line.pause_seconds(self, settings: Settings) -> List<(Int, Int)> {
 // How many cycles each pause lasts.
 pub fn Line.pause_lengths(self, settings: Settings) -> List<Int> {
   @pause_cycles(settings).map(((off, on)) => on - off)
+}
+
+// Expects just these pauses, in real seconds.
+pub fn Line.expect_pauses(self, settings: Settings, pauses: [(Int, Int)], within: F64) {
+  switches = @switches(settings)
+  expect switches.size == 2 * pauses.size
+  for n, at in switches {
+    (off, on) = pauses[n / 2]
+    expected = F64(if n % 2 == 0 { off } else { on })
+    expect expected - within
+      <= F64(@first_second) + F64(at) / F64(@sample_rate)
+      <= expected + within
+  }
 }
 
 // What a sensor picks up on a dead line. With more smoothing, the noise has fewer high frequencies.

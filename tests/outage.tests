@@ -3,8 +3,8 @@ import math { tau }
 import random
 
 import ../generator { Generator }
-import ../powerline { Listener, Order, Rota, Settings, marks_for, marks_for_rota }
-import ./line { LowRate, TenthsOfHertz, hiss }
+import ../powerline { Order, Rota, Settings }
+import ./line { Line, LowRate, TenthsOfHertz, hiss }
 
 const usual = Settings {
   group: 2,
@@ -25,133 +25,73 @@ const half_hours = Rota {
   age_seconds: 0,
 }
 
-// A listener on a 60 Hz line, and the real seconds at which it has switched.
-type Home {
-  listener: Listener,
-  sample_rate: Int,
-  // Each sample of the wave is off by up to this, either way.
-  noise: Int,
-  rng: random.Rng,
-  now: Int,
-  changes: List<F64> = [],
-}
-
-// It's a minute before second 0, so that the heater can have its time.
-fn Home.new(settings: Settings, noise: Int = 0) -> Home {
-  sample_rate = Int(settings.sample_rate)
-  Home {
-    listener: Listener(settings),
-    sample_rate,
-    noise,
-    rng: random.new(1),
-    now: -60 * sample_rate,
-  }
-}
-
-fn Home.hear(edit self, samples: [i16]) {
-  var places = List<Int>()
-  @listener.feed(samples, decision => places.push(decision.at))
-  for at in places { @changes.push(F64(@now + at) / F64(@sample_rate)) }
-  @now += samples.size
-}
-
-// Making samples is slow, so these are heard over and over.
-fn Home.hear_until(edit self, second: Int, samples: [i16]) {
-  while @now < second * @sample_rate { @hear(samples.first_items(second * @sample_rate - @now)) }
-}
-
-// Unlike a Generator's, these cycles take an exact number of samples each second.
-fn Home.wave(edit self, marks: [Bool]) -> List<i16> {
-  var samples = List<i16>()
-  for at in 0..marks.size * @sample_rate / 60 {
-    phase = F64(at * 60 % @sample_rate) / F64(@sample_rate)
-    height = if marks[at * 60 / @sample_rate] and phase < 0.5 { 18_400.0 } else { 20_000.0 }
-    samples.push(to_sample(height * (tau * phase).sin() + F64(@rng.below(2 * @noise + 1) - @noise)))
-  }
-
-  samples
-}
-
-fn to_sample(voltage: F64) -> i16 { i16(voltage.round().to_int_clamped(-32_768, 32_767)) }
-
-fn Home.idle_until(edit self, second: Int) { @hear_until(second, @wave([false; 180])) }
-
-// The command takes effect at this second, which is one cycle after it ends.
-fn Home.send(edit self, command: [Bool], second: Int) {
-  seconds = command.size / 60 + 1
-  @idle_until(second - seconds)
-  @hear(@wave(List.filled(60 * seconds - command.size - 1, false) + command + [false]))
-}
-
-fn Home.send_rota(edit self, age_seconds: Int) {
-  marks = marks_for_rota(Rota { ..half_hours, age_seconds }) else panic("it's within the limits")
-  @send(marks, age_seconds)
-}
-
-fn Home.expect_only_pause(self, off: F64, on: F64, within: F64) {
-  expect @changes.size == 2
-  expect off - within <= @changes[0] <= off + within
-  expect on - within <= @changes[1] <= on + within
+// Sends a copy of a rota with its true age. Most of the wait is held, which is quicker.
+fn send_rota(edit line: Line, rota: Rota) {
+  line.hold_until(rota.age_seconds - 19)
+  line.send_at(rota.age_seconds, :rota(rota))
 }
 
 // The rota has run for ten seconds.
-fn home_before_outage(sample_rate: Int, noise: Int = 0) -> Home {
-  var home = Home(Settings { ..usual, sample_rate: u32(sample_rate) }, noise)
-  home.send_rota(0)
-  home.idle_until(10)
-  home
+fn line_before_outage(sample_rate: Int, noise_percent: Int = 0) -> Line {
+  var line = Line(sample_rate, noise_percent: noise_percent, first_second: -60)
+  send_rota(edit line, half_hours)
+  line.hold_until(10)
+  line
 }
 
 // The line is dead until 610 s. The turn has to be kept both with a copy after that, and without.
-fn expect_turn_is_kept(take home: Home, dead_line: [i16]) {
-  home.hear_until(610, dead_line)
+fn expect_turn_is_kept(take line: Line, dead_line: [i16]) {
+  line.repeat_until(610, dead_line)
   for is_copy_sent in [false, true] {
-    var later = copy home
-    if is_copy_sent { later.send_rota(660) }
-    later.idle_until(3610)
-    later.expect_only_pause(1800.0, 3600.0, within: 2.0)
+    var later = copy line
+    if is_copy_sent {
+      send_rota(edit later, Rota { ..half_hours, age_seconds: 660 })
+    }
+
+    later.hold_until(3610)
+    later.expect_pauses(usual, [(1800, 3600)], within: 2.0)
   }
 }
 
 test "noise on both the live line and the dead one doesn't shift a turn" {
   var rng = random.new(2)
   noise = List.filled_by(30 * 48_000, _ => i16(rng.below(6001) - 3000))
-  expect_turn_is_kept(home_before_outage(48_000, noise: 3000), noise)
+  expect_turn_is_kept(line_before_outage(48_000, noise_percent: 15), noise)
 }
 
 test "Gaussian noise on a dead line doesn't shift a turn" {
   (sample_rate, deviation) = each((48_000, 1000.0), (48_000, 3000.0), (2000, 3000.0))
-  expect_turn_is_kept(home_before_outage(sample_rate), hiss(1_200_000, deviation))
+  expect_turn_is_kept(line_before_outage(sample_rate), hiss(1_200_000, deviation))
 }
 
 // The wave runs on for this many tenths of a cycle. Returns the voltage at which it's cut.
-fn Home.cut_wave(edit self, tenths: Int) -> F64 {
-  @hear(@wave([false])[..@sample_rate * tenths / 600])
+fn cut_wave(edit line: Line, tenths: Int) -> F64 {
+  var wave = Generator(line.sample_rate, 20_000)
+  line.samples.extend(wave.idle(1)[..line.sample_rate * tenths / 600])
   20_000.0 * (tau * F64(tenths) / 10.0).sin()
 }
 
-fn ringing(voltage: F64, hertz: F64, decay_seconds: F64, second: F64) -> F64 {
-  voltage * (-second / decay_seconds).exp() * (tau * hertz * second).cos()
+// The first second of a voltage that dies away as it swings.
+fn ringing(sample_rate: Int, voltage: F64, hertz: F64, decay_seconds: F64) -> List<i16> {
+  List.filled_by(sample_rate, at => {
+    second = F64(at) / F64(sample_rate)
+    ring = voltage * (-second / decay_seconds).exp() * (tau * hertz * second).cos()
+    i16(ring.round().to_int_clamped(-32_768, 32_767))
+  })
 }
 
 test "a spike as the power fails doesn't shift a turn" {
-  var home = home_before_outage(each(48_000, 2000))
-  _ = home.cut_wave(each(0..10))
-  home.hear([3000])
-  expect_turn_is_kept(home, List.filled(home.sample_rate, i16(0)))
+  var line = line_before_outage(each(48_000, 2000))
+  _ = cut_wave(edit line, each(0..10))
+  line.samples.push(3000)
+  expect_turn_is_kept(line, [0; 2000])
 }
 
 test "ringing as the power fails doesn't shift a turn" {
-  sample_rate = each(48_000, 2000)
-  var home = home_before_outage(sample_rate)
-  voltage = home.cut_wave(each(0..10))
-  home.hear(
-    List.filled_by(
-      sample_rate,
-      at => to_sample(ringing(voltage, 300.0, 0.02, F64(at) / F64(sample_rate))),
-    )
-  )
-  expect_turn_is_kept(home, List.filled(sample_rate, i16(0)))
+  var line = line_before_outage(each(48_000, 2000))
+  voltage = cut_wave(edit line, each(0..10))
+  line.samples.append(ringing(line.sample_rate, voltage, 300.0, 0.02))
+  expect_turn_is_kept(line, [0; 2000])
 }
 
 type HeightPercent = Int where 50 <= it <= 150
@@ -162,9 +102,8 @@ fn debris(edit rng: random.Rng, sample_rate: Int, peak: i16, cut_voltage: F64) -
   deviation = F64(peak) * min(0.3 * rng.float(), 0.15)
   var samples = hiss(600 * sample_rate, deviation, 1.8 * rng.float() - 0.9, rng.below(1 << 32))
   (hertz, decay_seconds) = (1000.0 * rng.float(), 0.02 * (1.0 - rng.float()))
-  for at in 0..sample_rate {
-    ring = ringing(cut_voltage, hertz, decay_seconds, F64(at) / F64(sample_rate))
-    samples[at] = samples[at].saturating_add(to_sample(ring))
+  for at, ring in ringing(sample_rate, cut_voltage, hertz, decay_seconds) {
+    samples[at] = samples[at].saturating_add(ring)
   }
 
   // One spike comes as the power fails, and one in each later second.
@@ -184,84 +123,70 @@ test "a turn comes on time after any outage within the limits, wherever the wave
   percent: HeightPercent,
   seed: u32,
 ) {
-  hertz = F64(tenths) / 10.0
-  var line = Generator(sample_rate, (Int(peak) * percent).ceil_div(100), hertz)
-  var home = Home(Settings { ..usual, sample_rate: u32(sample_rate), peak }), rng = random.new(seed)
-  marks =
-    marks_for_rota(Rota { ..half_hours, turn_seconds: 720 }) else panic("it's within the limits")
-  home.hear(line.idle(60) + line.play(marks) + line.idle(1))
-  home.now = 0
+  (height, hertz) = ((Int(peak) * percent).ceil_div(100), F64(tenths) / 10.0)
+  var line = Line(sample_rate, height, hertz, noise_percent: 0), rng = random.new(seed)
+  line.send_at(19, :rota(Rota { ..half_hours, turn_seconds: 720 }))
+  line.idle(101)
+  start = line.start_of(19 * 60)
 
-  wave = line.idle(100)
-  cut = wave.size - 1 - rng.below(sample_rate / 5)
-  home.hear(wave[..cut])
-  home.hear(debris(edit rng, sample_rate, peak, F64(wave[cut])))
-  home.hear(line.idle(720 * 60 - 60 * tenths + 200))
+  cut = line.samples.size - 1 - rng.below(sample_rate / 5)
+  voltage = F64(line.samples[cut])
+  line.samples.truncate(cut)
+  line.samples.append(debris(edit rng, sample_rate, peak, voltage))
+  line.idle(720 * 60 - 60 * tenths + 200)
 
   within = if sample_rate >= 2000 or 550 <= tenths <= 650 { 2.0 } else { 3.0 }
-  expect home.changes is [off] and (off - 720.0 * 60.0 / hertz).abs() <= within
+  expect line.switches(Settings { ..usual, peak }) is [off]
+    and (F64(off - start) / F64(sample_rate) - 720.0 * 60.0 / hertz).abs() <= within
 }
 
 test "many short, noisy outages don't add up to a shift" {
   sample_rate = each(1000, 48_000)
-  var home = home_before_outage(sample_rate)
+  var line = line_before_outage(sample_rate)
   noise = hiss(60 * sample_rate, 3000.0)
-  for outage in 0..60 {
-    home.hear(noise[outage * sample_rate..(outage + 1) * sample_rate])
-    home.idle_until(13 + 3 * outage)
+  for outage, second_of_noise in noise.chunks(sample_rate) {
+    line.repeat_until(11 + 3 * outage, second_of_noise)
+    line.hold_until(13 + 3 * outage)
   }
 
-  home.idle_until(3610)
-  home.expect_only_pause(1800.0, 3600.0, within: 0.5)
+  line.hold_until(3610)
+  line.expect_pauses(usual, [(1800, 3600)], within: 0.5)
 }
 
 // A minute may cost a tenth of what ten minutes may.
 test "a dead line keeps time at the highest sample rate too" {
-  sample_rate = 1_000_000
-  var home = Home(Settings { ..usual, min_heating_seconds: 1, sample_rate: 1_000_000 })
-  marks =
-    marks_for_rota(Rota { ..half_hours, turn_seconds: 60 }) else panic("it's within the limits")
-  home.send(marks, 0)
-  voltage = home.cut_wave(7)
-  home.hear(
-    List.filled_by(
-      sample_rate / 5,
-      at => to_sample(ringing(voltage, 300.0, 0.02, F64(at) / F64(sample_rate))),
-    )
-  )
-  home.hear_until(121, hiss(sample_rate, 3000.0))
-  home.expect_only_pause(60.0, 120.0, within: 0.2)
+  var line = Line(1_000_000, noise_percent: 0, first_second: -60)
+  send_rota(edit line, Rota { ..half_hours, turn_seconds: 60 })
+  voltage = cut_wave(edit line, 7)
+  line.samples.extend(ringing(1_000_000, voltage, 300.0, 0.02)[..200_000])
+  line.repeat_until(121, hiss(1_000_000, 3000.0))
+  line.expect_pauses(Settings { ..usual, min_heating_seconds: 1 }, [(60, 120)], within: 0.2)
 }
 
 const ten_minutes_each = Settings { ..usual, max_pause_seconds: 600, min_heating_seconds: 600 }
 
-fn warm_home() -> Home {
-  var home = Home(ten_minutes_each)
-  home.now = -660 * home.sample_rate
-  home
-}
+// A clean line that begins early enough for such a heater to have had its time by this second.
+fn line_warm_at(second: Int) -> Line { Line(2000, noise_percent: 0, first_second: second - 660) }
 
 test "after an outage that's longer than the maximum, a heater heats before it obeys an order" {
-  (dead_seconds, off) = each((610, 620.0), (6 * 3600, 620.0), (590, 20.0))
-  var home = warm_home()
-  home.idle_until(0)
-
-  // The power comes back at second 0.
-  home.now = -dead_seconds * home.sample_rate
-  home.hear_until(0, [0; 2000])
+  (dead_seconds, off) = each((610, 620), (6 * 3600, 620), (590, 20))
+  var line = line_warm_at(-dead_seconds)
+  line.hold_until(-dead_seconds)
+  line.dead_until(0)
   for second in [20, 620] {
-    home.send(marks_for(Order { group: 2, serial: 1, pause_seconds: 600 }), second)
+    line.hold_until(second - 11)
+    line.send_at(second, :order(Order { group: 2, serial: 1, pause_seconds: 600 }))
   }
 
-  home.idle_until(1900)
-  home.expect_only_pause(off, off + 600.0, within: 0.01)
+  line.hold_until(1900)
+  line.expect_pauses(ten_minutes_each, [(off, off + 600)], within: 0.01)
 }
 
 test "after an outage that's longer than the maximum, a heater heats before it takes its turn" {
-  var home = warm_home()
-  home.send_rota(0)
-  home.idle_until(1000)
-  home.hear_until(1900, [0; 2000])
-  home.idle_until(4300)
-  home.expect_only_pause(2501.0, 3101.0, within: 2.0)
+  var line = line_warm_at(0)
+  send_rota(edit line, half_hours)
+  line.hold_until(1000)
+  line.dead_until(1900)
+  line.hold_until(4300)
+  line.expect_pauses(ten_minutes_each, [(2501, 3101)], within: 2.0)
 }
