@@ -1,16 +1,9 @@
 import bytes
 
 import ./generator { Generator }
-import ./tests/line { Command, Line }
+import ./tests/line { Command, Line, settings_for }
 
-const settings = Settings {
-  group: 3,
-  max_pause_seconds: 30,
-  min_heating_seconds: 2,
-  sample_rate: 1920,
-  peak: 20_000,
-}
-
+const settings = settings_for(3, max_pause_seconds: 30, min_heating_seconds: 2)
 const pause_5s = Order { group: 3, serial: 1, pause_seconds: 5 }
 
 test "a pause starts one cycle after its command ends, and ends by itself" {

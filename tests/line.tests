@@ -3,13 +3,28 @@
 import random
 
 import ../generator { Generator }
+import ../helpers { three_groups }
 import ../powerline { Listener, Order, Rota, Settings, marks_for, marks_for_rota }
 
 // Drawn tests use these rates, which are the hardest for the clock and the quickest to simulate.
 pub type LowRate = Int where 1000 <= it <= 2500
 pub type TenthsOfHertz = Int where 500 <= it <= 700
 
+pub fn settings_for(
+  group: u8,
+  max_pause_seconds: u16 = 600,
+  min_heating_seconds: u16 = 10,
+) -> Settings {
+  Settings { group, max_pause_seconds, min_heating_seconds, sample_rate: 1920, peak: 20_000 }
+}
+
 pub type Command = order(Order) | rota(Rota)
+
+// Each of these pauses group 3 at once, for 2 s.
+pub const order_2s = Command.order(Order { group: 3, serial: 0x5a, pause_seconds: 2 })
+
+pub const rota_2s =
+  Command.rota(Rota { ..three_groups, first_group: 3, turn_seconds: 2, rounds: 1 })
 
 pub fn marks_of(command: Command) -> List<Bool> {
   match command {

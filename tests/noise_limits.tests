@@ -4,7 +4,7 @@ import random
 
 import ../helpers { three_groups }
 import ../powerline { Order, Rota, Settings }
-import ./line { Command, Line, LowRate, marks_of }
+import ./line { Command, Line, LowRate, marks_of, settings_for }
 
 // The kind of line on which a command is tried. The four kinds of roughness are fractions of the
 // wave's height.
@@ -65,14 +65,7 @@ fn Conditions.add_noise(self, edit samples: [i16], edit rng: random.Rng) {
 // one.
 fn Conditions.pause_error(self, command: Command, seconds: Int) -> Int? {
   line = @line(marks_of(command), seconds)
-  switches = line.switches(Settings {
-    group: 1,
-    max_pause_seconds: 600,
-    min_heating_seconds: 1,
-    sample_rate: u32(@sample_rate),
-    peak: i16(@peak),
-  })
-
+  switches = line.switches(Settings { ..settings_for(1, min_heating_seconds: 1), peak: i16(@peak) })
   if switches.is_empty() { return none }
   [off, on] = switches else panic("there should be one pause")
 

@@ -1,18 +1,35 @@
-// Outages as a user sees them.
+// Dead lines and very low waves as a user sees them. Pauses and turns run on through them, and they
+// don't count as heating.
 import math { tau }
 import random
 
 import ../generator { Generator }
-import ../powerline { Order, Rota, Settings }
-import ./line { Line, LowRate, TenthsOfHertz, hiss }
+import ../helpers { three_groups }
+import ../powerline { Order, Rota, Settings, command_cycles }
+import ./line { Line, LowRate, TenthsOfHertz, hiss, lead_cycles, order_2s, settings_for }
 
-const usual = Settings {
-  group: 2,
-  max_pause_seconds: 3600,
-  min_heating_seconds: 10,
-  sample_rate: 2000,
-  peak: 20_000,
+test "a pause ends on time though the line goes dead or the sensor sticks" {
+  var line = Line().broadcast([order_2s])
+  end = line.start_of(lead_cycles + command_cycles + 10)
+  line.samples[end..].fill(each(i16(0), 32_767, -32_768))
+  [off, on] = line.switches(settings_for(3, 30, 1)) else panic("there should be one pause")
+
+  // A cycle has 32 samples, and one that's bridged is counted half a period late.
+  expect 120 * 32 <= on - off <= 121 * 32
 }
+
+test "the turns run on through a dead line" {
+  var line = Line(first_second: -60)
+  line.send_at(0, :rota(three_groups))
+  line.idle_until(10)
+  line.dead_until(45)
+  line.idle_until(160)
+  expect line.pause_seconds(settings_for(1)) == [(0, 20), (60, 80)]
+  expect line.pause_seconds(settings_for(2)) == [(20, 40), (80, 100)]
+  expect line.pause_seconds(settings_for(3)) == [(40, 60), (100, 120)]
+}
+
+const usual = settings_for(2, max_pause_seconds: 3600)
 
 // Group 2's turn is from 1,800 to 3,600 s.
 const half_hours = Rota {
@@ -163,7 +180,94 @@ test "a dead line keeps time at the highest sample rate too" {
   line.expect_pauses(Settings { ..usual, min_heating_seconds: 1 }, [(60, 120)], within: 0.2)
 }
 
-const ten_minutes_each = Settings { ..usual, max_pause_seconds: 600, min_heating_seconds: 600 }
+test "after a generator runs down, a copy brings a listener level with one that was restarted" {
+  rota = Rota { ..half_hours, turn_seconds: 900 }
+  var kept_going = Line(first_second: -60)
+  kept_going.send_at(0, :rota(rota))
+  kept_going.idle_until(10)
+  steady = copy kept_going.generator
+  for cycle in 1..=55 {
+    kept_going.generator = Generator(1920, 20_000, 60.0 - 10.0 * F64(cycle) / 55.0)
+    kept_going.idle(1)
+  }
+
+  kept_going.dead_until(611)
+  kept_going.generator = steady
+
+  restarted = Line(first_second: 611)
+  copied = Rota { ..rota, age_seconds: 661 }
+  expect cycle_off(kept_going, copied) == 900 * 60 and cycle_off(restarted, copied) == 900 * 60
+  expect 75 <= cycle_off(kept_going, none) / 60 - 900 <= 100
+}
+
+// The line goes on, with any copy at its true age. Returns the cycle in which group 2 goes off.
+fn cycle_off(take line: Line, copied: Rota?) -> Int {
+  if copied is some(rota) { line.send_at(rota.age_seconds, :rota(rota)) }
+  line.idle_until(1011)
+  [off] = line.switches(settings_for(2)) else panic("the heater should go off, and stay off")
+  line.cycle_at(off)
+}
+
+// A line that starts with these samples, and then has a good wave and some copies of an order.
+fn orders_after(take samples: List<i16>, sample_rate: Int, copies: Int) -> Line {
+  var line = Line(sample_rate)
+  line.samples = samples
+  for _ in 0..copies { line = line.broadcast([order_2s]) }
+  line
+}
+
+test "time without power doesn't count as heating" {
+  chosen = settings_for(3, max_pause_seconds: 30, min_heating_seconds: 15)
+  outage = List.filled(20 * 1920, i16(0))
+  expect orders_after(outage, 1920, copies: 1).switches(chosen).is_empty()
+  expect orders_after(outage, 1920, copies: 2).switches(chosen) is [off, on]
+    and (on - off - 2 * 1920).abs() <= 2
+}
+
+test "a wave that's too low doesn't count as heating" {
+  (height, is_enough) = each((4000, false), (8800, false), (10_000, true))
+  var low = Line(4000, height)
+  low.idle(70 * 60)
+  chosen = settings_for(3, max_pause_seconds: 30, min_heating_seconds: 60)
+  expect orders_after(low.samples, 4000, copies: 1).switches(chosen).size
+    == if is_enough { 2 } else { 0 }
+}
+
+test "a noisy dead line doesn't count as heating" {
+  sample_rate = each(1000, 2000)
+  noise = hiss(120 * sample_rate, each(3000.0, 6000.0, 10_000.0, 20_000.0), each(0.0, 0.5, 0.9))
+
+  // The command and the wave before it take 10.6 s, so just 0.4 s more would let it be obeyed.
+  chosen = settings_for(3, max_pause_seconds: 30, min_heating_seconds: 11)
+  expect orders_after(noise, sample_rate, copies: 1).switches(chosen).is_empty()
+  expect orders_after(noise, sample_rate, copies: 2).switches(chosen).size == 2
+}
+
+type LowHeight = Int where 0 <= it <= 4000
+
+test "no noise counts as heating, on a dead line or a very low wave" (
+  sample_rate: LowRate,
+  height: LowHeight,
+  deviation: u16,
+  smoothing: u8,
+  seed: u32,
+) {
+  var noise = hiss(60 * sample_rate, F64(deviation), F64(smoothing) / 256.0, seed)
+  var low = Generator(sample_rate, height)
+  for at, sample in low.idle(3590) { noise[at] = noise[at].saturating_add(sample) }
+  chosen = settings_for(3, max_pause_seconds: 30, min_heating_seconds: 11)
+  expect orders_after(noise, sample_rate, copies: 1).switches(chosen).is_empty()
+}
+
+test "a heater that gets no heating takes no more turns" {
+  var line = Line(first_second: -60)
+  line.send_at(0, :rota(three_groups))
+  line.idle_until(10)
+  line.dead_until(160)
+  expect line.pause_seconds(settings_for(1, min_heating_seconds: each(10, 50))) == [(0, 20)]
+}
+
+const ten_minutes_each = settings_for(2, max_pause_seconds: 600, min_heating_seconds: 600)
 
 // A clean line that begins early enough for such a heater to have had its time by this second.
 fn line_warm_at(second: Int) -> Line { Line(2000, noise_percent: 0, first_second: second - 660) }

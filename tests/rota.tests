@@ -1,9 +1,8 @@
 // Rotas as a user sees them.
-import ../generator { Generator }
 import ../helpers { three_groups }
-import ../powerline { Order, Rota, Settings, marks_for_rota, rota_cycles }
+import ../powerline { Order, Rota, marks_for_rota, rota_cycles }
 import ./installed { read_as_installed }
-import ./line { Command, Line }
+import ./line { Command, Line, settings_for }
 
 test "a sender is refused a rota that's outside the limits" {
   rota = each(
@@ -32,14 +31,6 @@ test "a sender gets marks for a rota that's just within them" {
 
 // That's under 25 seconds by the wall clock too, even at 50 Hz.
 expect rota_cycles == 18 * 60
-
-fn settings_for(
-  group: u8,
-  max_pause_seconds: u16 = 600,
-  min_heating_seconds: u16 = 10,
-) -> Settings {
-  Settings { group, max_pause_seconds, min_heating_seconds, sample_rate: 1920, peak: 20_000 }
-}
 
 // The rota, and then each later command at its second. Times are from the rota's start.
 fn line_with(rota: Rota, later: [(Int, Command)] = [], until: Int = 160) -> Line {
@@ -92,19 +83,6 @@ test "a turn that's longer than the maximum is broken by the minimum heating tim
 test "a heater that's owed heating starts its pause late, and ends it on time" {
   expect line_with(three_groups).pause_seconds(settings_for(1, min_heating_seconds: 50))
     == [(0, 20), (70, 80)]
-}
-
-test "a heater that gets no heating takes no more turns" {
-  var line = line_with(three_groups, until: 10)
-  line.dead_until(160)
-  expect line.pause_seconds(settings_for(1, min_heating_seconds: each(10, 50))) == [(0, 20)]
-}
-
-test "the turns run on through a dead line" {
-  var line = line_with(three_groups, until: 10)
-  line.dead_until(45)
-  line.idle_until(160)
-  expect_usual_turns(line)
 }
 
 test "an order works during a rota, unless a turn's pause starts in the same cycle" {
@@ -206,32 +184,6 @@ test "a rota with the same serial that differs in more than its age changes noth
 
   line = line_with(minute_turns, [(30, :rota(other))], until: 560)
   expect line.pause_seconds(settings_for(2)) == [(60, 120), (240, 300)]
-}
-
-test "after a generator runs down, a copy brings a listener level with one that was restarted" {
-  rota = Rota { ..three_groups, groups: 2, turn_seconds: 900, rounds: 1 }
-  var kept_going = line_with(rota, until: 10)
-  steady = copy kept_going.generator
-  for cycle in 1..=55 {
-    kept_going.generator = Generator(1920, 20_000, 60.0 - 10.0 * F64(cycle) / 55.0)
-    kept_going.idle(1)
-  }
-
-  kept_going.dead_until(611)
-  kept_going.generator = steady
-
-  restarted = Line(first_second: 611)
-  copied = Rota { ..rota, age_seconds: 661 }
-  expect cycle_off(kept_going, copied) == 900 * 60 and cycle_off(restarted, copied) == 900 * 60
-  expect 75 <= cycle_off(kept_going, none) / 60 - 900 <= 100
-}
-
-// The line goes on, with any copy at its true age. Returns the cycle in which group 2 goes off.
-fn cycle_off(take line: Line, copied: Rota?) -> Int {
-  if copied is some(rota) { line.send_at(rota.age_seconds, :rota(rota)) }
-  line.idle_until(1011)
-  [off] = line.switches(settings_for(2)) else panic("the heater should go off, and stay off")
-  line.cycle_at(off)
 }
 
 test "a catch-up brings the end of a turn's pause forward, so that the handover is still exact" {

@@ -3,7 +3,7 @@ import random
 
 import ../helpers { is_turn }
 import ../powerline { Order, Rota, Seconds, Settings }
-import ./line { Command, Line, marks_of }
+import ./line { Command, Line, marks_of, settings_for }
 
 // Few values make copies and overlaps common.
 type Few = Int where 0 <= it <= 3
@@ -173,14 +173,7 @@ fn expect_agreement(sendings: [Sending], max_pause_seconds: Seconds, min_heating
   }
 
   for group in [u8(1), 3] {
-    settings = Settings {
-      group,
-      max_pause_seconds,
-      min_heating_seconds,
-      sample_rate: 1020,
-      peak: 20_000,
-    }
-
+    settings = settings_for(group, max_pause_seconds, min_heating_seconds)
     expect line.switches(settings).map(at => line.cycle_at(at)) == model(settings, heard, had_power)
   }
 }
