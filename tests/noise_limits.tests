@@ -6,6 +6,9 @@ import ../helpers { three_groups }
 import ../powerline { Order, Rota, Settings }
 import ./line { Command, Line, LowRate, marks_of, settings_for }
 
+// A dropout in a command takes whole cycles from any phase, or just enough to miss their crossings.
+type Hit = spared | whole_cycles | crossings
+
 // The kind of line on which a command is tried. The four kinds of roughness are fractions of the
 // wave's height.
 data Conditions {
@@ -22,7 +25,7 @@ data Conditions {
   gaussian_noise: F64 = 0.0,
   // The line is dead for this many cycles half a second into the pause, and maybe in the command.
   dead_cycles: Int = 0,
-  is_command_hit: Bool = false,
+  command_hit: Hit = :spared,
   seed: Int = 0,
 }
 
@@ -39,7 +42,14 @@ fn Conditions.line(self, command: [Bool], seconds: Int) -> Line {
   }
 
   var dropouts: List<Int> = [60 + command.size + 30]
-  if @is_command_hit { dropouts.push(60 + rng.below(command.size - 5)) }
+  match @command_hit {
+    :spared => {}
+    :whole_cycles => dropouts.push(60 + rng.below(command.size - 5))
+    :crossings => if @dead_cycles > 0 {
+      line.miss_crossings(60 + rng.below(command.size - 4), @dead_cycles)
+    }
+  }
+
   for cycle in dropouts {
     into = rng.below(@sample_rate / 70)
     (start, end) = (line.start_of(cycle) + into, line.start_of(cycle + @dead_cycles) + into)
@@ -61,9 +71,11 @@ fn Conditions.add_noise(self, edit samples: [i16], edit rng: random.Rng) {
   }
 }
 
-// Sends a command for a pause. Returns how many cycles too long that was, or none if there wasn't
-// one.
-fn Conditions.pause_error(self, command: Command, seconds: Int) -> Int? {
+// How much too long a pause was, in whole cycles and in samples.
+data Error { cycles: Int, samples: Int }
+
+// Sends a command for a pause. Returns none if there wasn't one.
+fn Conditions.pause_error(self, command: Command, seconds: Int) -> Error? {
   line = @line(marks_of(command), seconds)
   switches = line.switches(Settings { ..settings_for(1, min_heating_seconds: 1), peak: i16(@peak) })
   if switches.is_empty() { return none }
@@ -71,14 +83,18 @@ fn Conditions.pause_error(self, command: Command, seconds: Int) -> Int? {
 
   // Noise can bring a crossing forward into the cycle before, so this allows a quarter of one.
   early = @sample_rate / 280
-  line.cycle_at(on + early) - line.cycle_at(off + early) - 60 * seconds
+  first = line.cycle_at(off + early)
+  Error {
+    cycles: line.cycle_at(on + early) - first - 60 * seconds,
+    samples: on - off - (line.start_of(first + 60 * seconds) - line.start_of(first)),
+  }
 }
 
-fn Conditions.order_error(self, seconds: u16 = 2) -> Int? {
+fn Conditions.order_error(self, seconds: u16 = 2) -> Error? {
   @pause_error(:order(Order { group: 1, serial: u8.wrap(@seed), pause_seconds: seconds }), seconds)
 }
 
-fn Conditions.rota_error(self) -> Int? {
+fn Conditions.rota_error(self) -> Error? {
   @pause_error(:rota(Rota { ..three_groups, serial: @seed % 256, turn_seconds: 2, rounds: 1 }), 2)
 }
 
@@ -89,17 +105,23 @@ test "an order is obeyed through a ripple of 1%" {
     ripple_hertz: each(25.0, 30.0, 45.0, 90.0),
   }
 
-  for seed in 0..40 { expect Conditions { ..conditions, seed }.order_error() == 0 }
+  for seed in 0..40 {
+    expect Conditions { ..conditions, seed }.order_error()?.cycles == 0
+  }
 }
 
 test "an order is obeyed through flicker of 0.5%" {
-  expect Conditions { sample_rate: 2000, flicker: each(0.005, -0.005) }.order_error() == 0
+  expect Conditions { sample_rate: 2000, flicker: each(0.005, -0.005) }.order_error()?.cycles == 0
 }
 
 test "a rota is taken up through even noise of 1%, on a low wave at the lowest sample rate" {
   for seed in 0..200 {
-    expect Conditions { sample_rate: 1000, height: 10_000, even_noise: 0.01, seed }.rota_error()
-      == 0
+    expect Conditions {
+      sample_rate: 1000,
+      height: 10_000,
+      even_noise: 0.01,
+      seed,
+    }.rota_error()?.cycles == 0
   }
 }
 
@@ -111,7 +133,7 @@ test "a pause keeps its length through Gaussian noise of 5% and two dead cycles"
     seed: each(0..10),
   }
 
-  expect conditions.order_error(seconds: 10) == 0
+  expect conditions.order_error(seconds: 10)?.cycles == 0
 }
 
 test "beyond the limits, a command may be lost, and loud noise may halve its pause" {
@@ -126,7 +148,11 @@ test "beyond the limits, a command may be lost, and loud noise may halve its pau
   for seed in 0..if conditions.sample_rate == 48_000 { 5 } else { 100 } {
     if Conditions { ..conditions, seed }.rota_error() is some(error) {
       // A clock that takes falling crossings for a while can also come out a cycle behind.
-      expect if conditions.gaussian_noise > 0.0 { -60 <= error <= 1 } else { error == 0 }
+      expect if conditions.gaussian_noise > 0.0 {
+        -60 <= error.cycles <= 1
+      } else {
+        error.cycles == 0
+      }
     }
   }
 }
@@ -191,7 +217,6 @@ fn drawn_at_limits(sample_rate: Int, seed: Int) -> Conditions {
     // A ripple does most harm at a little over half the wave's frequency.
     ripple_hertz: F64(if rng.below(2) == 0 { draw(edit rng, 25, 45) } else { rng.below(1000) }),
     dead_cycles: draw(edit rng, 0, 4),
-    is_command_hit: true,
     seed,
   }
 
@@ -206,18 +231,23 @@ fn drawn_at_limits(sample_rate: Int, seed: Int) -> Conditions {
     flicker: shares[1] * most.flicker,
     even_noise: shares[2] * most.even_noise,
     gaussian_noise: shares[3] * most.gaussian_noise,
+    command_hit: if rng.below(2) == 0 { :whole_cycles } else { :crossings },
   }
 }
 
-test "within the limits, commands are obeyed and pauses keep their length" (
+test "within all the limits at once, commands are obeyed and pauses keep their length" (
   sample_rate: LowRate,
   seed: u32,
 ) {
   conditions = drawn_at_limits(sample_rate, seed)
-  expect conditions.order_error() == 0 and conditions.rota_error() == 0
+  for error in [conditions.order_error(), conditions.rota_error()] {
+    expect error is some(excess) and excess.cycles == 0 and excess.samples.abs() <= 2
+  }
 }
 
 test "the same goes for higher sample rates" {
   (sample_rate, lines) = each((8000, 100), (48_000, 30), (1_000_000, 2))
-  for seed in 0..lines { expect drawn_at_limits(sample_rate, seed).rota_error() == 0 }
+  for seed in 0..lines {
+    expect drawn_at_limits(sample_rate, seed).rota_error()?.cycles == 0
+  }
 }

@@ -1,11 +1,9 @@
-// The listener as a user sees it, on the kind of wave that a small generator really makes.
+// The listener as a user sees it, on the kind of wave that a small generator really makes. Each
+// test tries one fault, and noise_limits.tests draws lines that have several at once.
 import math { tau }
-import random
 
-import ../powerline { Order, Settings }
-import ./line {
-  Line, LowRate, TenthsOfHertz, lead_cycles, marks_of, order_2s, rota_2s, settings_for,
-}
+import ../powerline { Settings }
+import ./line { Line, lead_cycles, marks_of, order_2s, rota_2s, settings_for }
 
 const settings = settings_for(3, max_pause_seconds: 30, min_heating_seconds: 1)
 
@@ -43,29 +41,6 @@ test "a pause counts cycles, though the frequency swings through it and its comm
 
 test "the wave may be half or one and a half times its usual height" {
   expect_2s_pause(Line(height: each(10_000, 30_000)).broadcast([order_2s]))
-}
-
-type Height = Int where 10_000 <= it <= 30_000
-type Missed = Int where 0 <= it <= 4
-
-test "those limits hold all at once, with crossings missed too" (
-  serial: u8,
-  sample_rate: LowRate,
-  tenths: TenthsOfHertz,
-  height: Height,
-  is_reversed: Bool,
-  missed: Missed,
-  seed: u32,
-) {
-  hertz = F64(tenths) / 10.0
-  var rng = random.new(seed)
-  for command in [:order(Order { group: 3, serial, pause_seconds: 2 }), rota_2s] {
-    var line = Line(sample_rate, if is_reversed { -height } else { height }, hertz, seed: seed)
-      .broadcast([command])
-    cycle = lead_cycles + rng.below(marks_of(command).size - 4)
-    if missed > 0 { line.miss_crossings(cycle, missed) }
-    expect_2s_pause(line, hertz: hertz)
-  }
 }
 
 test "the highest sample rate works too" {
