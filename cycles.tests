@@ -99,7 +99,7 @@ test "a wave is counted from two fifths of the usual height, and dead below thre
   }
 }
 
-test "a dead or stuck line ticks at the last frequency, and is never steady" {
+test "a dead or stuck line ticks at the steady wave's mean frequency, and is never steady" {
   samples = wave(2000, 50.0, 100) + List.filled(20_000, each(i16(0), 2500, 32_767, -32_768))
   found = scan_all(2000, samples).filter(tick => tick.at > 4010)
   expect 499 <= found.size <= 501 and not found.any(is_steady)

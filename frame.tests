@@ -33,13 +33,13 @@ fn drawn(marks: [Bool]) -> Text {
   marks.map(is_marked => if is_marked { "M" } else { "." }).join("")
 }
 
-test "a command begins with the flag and its group" {
+test "an order's command begins with the flag and its group" {
   marks = marks_for(Order { ..sample, group: 0b0100_0000 })
   expect drawn(marks[..56]) == "M........M..........M........M..M...M...M.....M...M...M."
   expect marks.size == 608
 }
 
-test "commands read back, with no gap between them" (orders: List<Order>) {
+test "orders read back, with no gap between them" (orders: List<Order>) {
   var marks = List<Bool>()
   for order in orders { marks.extend(marks_for(order)) }
   expect read_all(marks) == orders
@@ -47,13 +47,13 @@ test "commands read back, with no gap between them" (orders: List<Order>) {
 
 expect command_at_end(marks_for(sample)) == :order(sample)
 
-test "a command is read whatever came before it" (before: List<Bool>, order: Order) {
+test "an order is read whatever came before it" (before: List<Bool>, order: Order) {
   var marks = copy before
   marks.extend(marks_for(order))
   expect read_all(marks) == [order]
 }
 
-test "a command that's cut short anywhere is dropped, and the next is read" {
+test "an order that's cut short anywhere is dropped, and the next is read" {
   next = Order { ..sample, serial: 7 }
   for size in 0..command_cycles - bit_cycles {
     var marks = copy marks_for(sample)[..size]
@@ -62,7 +62,7 @@ test "a command that's cut short anywhere is dropped, and the next is read" {
   }
 }
 
-test "a command survives losing the marks of any eight cycles in a row" (order: Order) {
+test "an order survives losing the marks of any eight cycles in a row" (order: Order) {
   for start in 0..=command_cycles - 8 {
     var marks = marks_for(order)
     marks[start..start + 8].fill(false)
@@ -70,7 +70,7 @@ test "a command survives losing the marks of any eight cycles in a row" (order: 
   }
 }
 
-test "a bit with no marks left spoils the command" {
+test "a bit with no marks left spoils an order" {
   for start in flag_cycles..command_cycles by bit_cycles {
     var marks = marks_for(sample)
     marks[start..start + bit_cycles].fill(false)
@@ -85,14 +85,14 @@ test "a flag with two marks left isn't one" {
   expect read_all(marks).is_empty()
 }
 
-test "scattered losses that leave what looks like a later flag drop the command" {
+test "scattered losses that leave what looks like a later flag drop an order" {
   (group, lost): (u8, List<Int>) = each((128, [20, 34]), (0, [32, 36, 44, 48]))
   var marks = marks_for(Order { ..sample, group })
   for at in lost { marks[at] = false }
   expect read_all(marks).is_empty()
 }
 
-test "a command may lose its flag's last mark or two of its last bit's, but not both" {
+test "an order may lose its flag's last mark or two of its last bit's, but not both" {
   (lost_from_flag, lost_from_bit) = (each(0, 9, 20, 29), each(1, 2))
   var marks = marks_for(sample)
   marks[lost_from_flag] = false
@@ -102,7 +102,7 @@ test "a command may lose its flag's last mark or two of its last bit's, but not 
   expect read_all(marks) == if lost_from_flag == 29 and lost_from_bit == 2 { [] } else { [sample] }
 }
 
-test "a stray mark anywhere spoils the command" {
+test "a stray mark anywhere spoils an order" {
   for at in 0..command_cycles {
     var marks = marks_for(sample)
     if marks[at] { continue }
@@ -111,7 +111,7 @@ test "a stray mark anywhere spoils the command" {
   }
 }
 
-test "a bit that's neatly replaced by the other is caught by the CRC" {
+test "an order's bit that's neatly replaced by the other is caught by the CRC" {
   for start in flag_cycles..command_cycles by bit_cycles {
     var marks = marks_for(sample)
     for at in start..start + bit_cycles by 2 { marks[at] = not marks[at] }

@@ -46,7 +46,7 @@ pub fn RotaSeed.rota(self) -> Rota {
   }
 }
 
-// The ticket's rule for whether a second of a rota is one of the group's turns.
+// README.md's rule for whether a second of a rota is one of the group's turns.
 pub fn is_turn(rota: Rota, group: Int, second: Int) -> Bool {
   turn = second / rota.turn_seconds
   turn < rota.rounds * rota.groups

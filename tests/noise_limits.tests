@@ -136,7 +136,7 @@ test "a pause keeps its length through Gaussian noise of 5% and two dead cycles"
   expect conditions.order_error(seconds: 10)?.cycles == 0
 }
 
-test "beyond the limits, a command may be lost, and loud noise may halve its pause" {
+test "beyond the limits, any pause keeps its length, or at least half of it in loud noise" {
   conditions = each(
     Conditions { sample_rate: 2000, ripple: 0.02, ripple_hertz: 45.0 },
     Conditions { sample_rate: 2000, flicker: 0.011 },
@@ -245,7 +245,7 @@ test "within all the limits at once, commands are obeyed and pauses keep their l
   }
 }
 
-test "the same goes for higher sample rates" {
+test "at higher sample rates too, a rota is followed and its pause keeps its length" {
   (sample_rate, lines) = each((8000, 100), (48_000, 30), (1_000_000, 2))
   for seed in 0..lines {
     expect drawn_at_limits(sample_rate, seed).rota_error()?.cycles == 0

@@ -85,7 +85,7 @@ test "harmonics don't hide the marks" {
   expect_2s_pause(line)
 }
 
-test "a load may be switched on in the middle of a command" {
+test "a load may be switched on in the middle of an order" {
   whole = Line().broadcast([order_2s])
   for start in 300 * period..312 * period by 13 {
     var line = copy whole
