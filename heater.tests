@@ -64,8 +64,9 @@ test "the minimum heating time comes first after a start, and after each pause" 
 }
 
 test "an outage doesn't count as heating" {
+  // An outage that's over the maximum would wipe out any heat that was wrongly counted in it.
   var heater = Heater(policy)
-  heater.run(1000, had_power: false)
+  heater.run(each(1, 600, 1000), had_power: false)
   heater.run(239)
   heater.consider(order_for(3, 1, 5))
   expect heater.is_on()

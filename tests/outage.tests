@@ -224,21 +224,26 @@ test "time without power doesn't count as heating" {
     and (on - off - 2 * 1920).abs() <= 2
 }
 
+// An outage that's over the maximum wipes out any heat that was wrongly counted in it. So these
+// tests try a maximum that's longer than their outage, as well as one that's shorter.
+const maximums: List<u16> = [600, 30]
+
 test "a wave that's too low doesn't count as heating" {
   (height, is_enough) = each((4000, false), (8800, false), (10_000, true))
   var low = Line(4000, height)
   low.idle(70 * 60)
-  chosen = settings_for(3, max_pause_seconds: 30, min_heating_seconds: 60)
-  expect orders_after(low.samples, 4000, copies: 1).switches(chosen).size
-    == if is_enough { 2 } else { 0 }
+  line = orders_after(low.samples, 4000, copies: 1)
+  chosen = settings_for(3, each(maximums), min_heating_seconds: 60)
+  expect line.switches(chosen).size == if is_enough { 2 } else { 0 }
 }
 
 test "a noisy dead line doesn't count as heating" {
   sample_rate = each(1000, 2000)
   noise = hiss(120 * sample_rate, each(3000.0, 6000.0, 10_000.0, 20_000.0), each(0.0, 0.5, 0.9))
 
-  // The command and the wave before it take 10.6 s, so just 0.4 s more would let it be obeyed.
-  chosen = settings_for(3, max_pause_seconds: 30, min_heating_seconds: 11)
+  // The command and the wave before it take 10.6 s, of which the first 0.8 s don't count. So just
+  // 1.2 s more would let it be obeyed.
+  chosen = settings_for(3, each(maximums), min_heating_seconds: 11)
   expect orders_after(noise, sample_rate, copies: 1).switches(chosen).is_empty()
   expect orders_after(noise, sample_rate, copies: 2).switches(chosen).size == 2
 }
@@ -255,8 +260,10 @@ test "no noise counts as heating, on a dead line or a very low wave" (
   var noise = hiss(60 * sample_rate, F64(deviation), F64(smoothing) / 256.0, seed)
   var low = Generator(sample_rate, height)
   for at, sample in low.idle(3590) { noise[at] = noise[at].saturating_add(sample) }
-  chosen = settings_for(3, max_pause_seconds: 30, min_heating_seconds: 11)
-  expect orders_after(noise, sample_rate, copies: 1).switches(chosen).is_empty()
+  line = orders_after(noise, sample_rate, copies: 1)
+  for maximum in maximums {
+    expect line.switches(settings_for(3, maximum, min_heating_seconds: 11)).is_empty()
+  }
 }
 
 test "a heater that gets no heating takes no more turns" {
