@@ -42,6 +42,16 @@ test "copies add nothing, whether they come in the pause or after it" {
   expect Line().broadcast([command; 4], 16 * 60).pause_lengths(settings) == [900]
 }
 
+test "an order with the last one's serial number is new if its length differs" {
+  var line = Line(2000, noise_percent: 0, first_second: -60)
+  for (second, pause_seconds) in [(0, u16(5)), (30, 6), (60, 6)] {
+    line.send_at(second, :order(Order { group: 2, serial: 1, pause_seconds }))
+  }
+
+  line.idle_until(100)
+  line.expect_pauses(settings_for(2), [(0, 5), (30, 36)], within: 1.0)
+}
+
 // README.md gives this as a limit.
 test "an old order's copy is obeyed again after a newer order, as a pause of its own" {
   newer = Order { ..pause_5s, serial: 2, pause_seconds: 3 }

@@ -279,18 +279,65 @@ const ten_minutes_each = settings_for(2, max_pause_seconds: 600, min_heating_sec
 // A clean line that begins early enough for such a heater to have had its time by this second.
 fn line_warm_at(second: Int) -> Line { Line(2000, noise_percent: 0, first_second: second - 660) }
 
-test "after an outage that's longer than the maximum, a heater heats before it obeys an order" {
-  (dead_seconds, off) = each((610, 620), (6 * 3600, 620), (590, 20))
-  var line = line_warm_at(-dead_seconds)
-  line.hold_until(-dead_seconds)
-  line.dead_until(0)
+// What a heater does with an order that comes 20 s after an outage, and a copy 600 s later.
+table Response  | off: Int {
+  obeys_at_once | 20
+  heats_first   | 620
+}
+
+// The usual wave is back for good at second 0.
+fn expect_response(take line: Line, response: Response) {
   for second in [20, 620] {
     line.hold_until(second - 11)
     line.send_at(second, :order(Order { group: 2, serial: 1, pause_seconds: 600 }))
   }
 
   line.hold_until(1900)
-  line.expect_pauses(ten_minutes_each, [(off, off + 600)], within: 0.01)
+  line.expect_pauses(ten_minutes_each, [(response.off, response.off + 600)], within: 0.01)
+}
+
+test "after an outage that's longer than the maximum, a heater heats before it obeys an order" {
+  (dead_seconds, response): (Int, Response) = each(
+    (590, :obeys_at_once),
+    (599, :obeys_at_once),
+    (610, :heats_first),
+    (6 * 3600, :heats_first),
+  )
+
+  var line = line_warm_at(-dead_seconds)
+  line.hold_until(-dead_seconds)
+  line.dead_until(0)
+  expect_response(line, response)
+}
+
+// The first good cycles after it don't count as heating.
+test "a heater also heats first after an outage that's half a second short of the maximum" {
+  var line = line_warm_at(-600)
+  line.hold_until(-600)
+  line.idle(30)
+  line.dead_until(0)
+  expect_response(line, :heats_first)
+}
+
+test "two outages add up if the wave is back for half a second between them, but not for two" {
+  (cycles_back, response): (Int, Response) = each((30, :heats_first), (120, :obeys_at_once))
+  var line = line_warm_at(-802)
+  line.hold_until(-802)
+  line.idle(120 - cycles_back)
+  line.samples.grow_by(400 * line.sample_rate, 0)
+  line.idle(cycles_back)
+  line.dead_until(0)
+  expect_response(line, response)
+}
+
+test "a wave that's too low to heat is like an outage, and one of half the usual height isn't" {
+  (height, response): (F64, Response) = each((8400.0, :heats_first), (10_000.0, :obeys_at_once))
+  var line = line_warm_at(-610)
+  line.hold_until(-610)
+  line.generator.peak = height
+  line.hold_until(0)
+  line.generator.peak = 20_000.0
+  expect_response(line, response)
 }
 
 test "after an outage that's longer than the maximum, a heater heats before it takes its turn" {
@@ -300,4 +347,13 @@ test "after an outage that's longer than the maximum, a heater heats before it t
   line.dead_until(1900)
   line.hold_until(4300)
   line.expect_pauses(ten_minutes_each, [(2501, 3101)], within: 2.0)
+}
+
+test "an outage that's still under the maximum doesn't count against a pause that starts in it" {
+  var line = line_warm_at(0)
+  send_rota(edit line, half_hours)
+  line.hold_until(1300)
+  line.dead_until(1890)
+  line.hold_until(4300)
+  line.expect_pauses(ten_minutes_each, [(1800, 2400), (3000, 3600)], within: 1.0)
 }

@@ -94,6 +94,15 @@ test "an order works during a rota, unless a turn's pause starts in the same cyc
     == expected
 }
 
+test "a short order can cost nearly a whole turn, since the minimum heating time follows it" {
+  var line = Line(2000, noise_percent: 0, first_second: -660)
+  line.send_at(0, :rota(Rota { ..three_groups, groups: 2, turn_seconds: 600, rounds: 1 }))
+  line.send_at(595, :order(Order { group: 2, serial: 1, pause_seconds: 1 }))
+  line.idle_until(1900)
+  settings = settings_for(2, max_pause_seconds: 600, min_heating_seconds: 600)
+  line.expect_pauses(settings, [(595, 596), (1196, 1200)], within: 1.0)
+}
+
 const no_rounds = Rota { ..three_groups, serial: 2, rounds: 0 }
 
 test "a rota of no rounds cancels the old one, but a pause under way keeps its end" {
@@ -169,6 +178,16 @@ test "a later copy is judged by the count that has caught up" {
   (last_age, expected) = each((80, [(100, 160), (280, 340)]), (95, [(95, 155), (275, 335)]))
   line = minute_turns_with([(30, aged(50)), (50, aged(50)), (70, aged(last_age))])
   expect line.pause_seconds(settings_for(3)) == expected
+}
+
+test "a listener that's ahead is put right by a new serial number, and not by a copy" {
+  (serial, expected) = each((1, [(90, 150), (270, 330)]), (2, [(120, 180), (300, 360)]))
+  var line = Line(2000, noise_percent: 0, first_second: -60)
+  line.send_at(0, aged(0))
+  line.send_at(20, aged(50))
+  line.send_at(40, :rota(Rota { ..minute_turns, serial, age_seconds: 40 }))
+  line.idle_until(600)
+  line.expect_pauses(settings_for(3), expected, within: 1.0)
 }
 
 test "a rota with the same serial that differs in more than its age changes nothing" {
