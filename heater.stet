@@ -2,8 +2,9 @@
 
 must not panic
 
-import ./order { Order, Seconds, cycles_in }
+import ./order { Order }
 import ./rota { ValidRota }
+import ./seconds { Seconds, cycles_in }
 import ./turns { Turns }
 
 pub data Policy { group: u8, max_pause_seconds: Seconds, min_heating_seconds: Seconds }

@@ -7,17 +7,10 @@
 
 must not panic
 
+import ./crc16 { update_crc }
+import ./seconds { Seconds }
+
 pub const word_bits = 48
-
-// The polynomial tells apart any two orders, or any two rotas, that differ in up to five bits.
-const polynomial: u16 = 0x3d65
-
-// A time on the generator's clock, where a second is 60 cycles however long they take.
-pub type Seconds = u16 where it >= 1
-
-pub const cycles_per_second = 60
-
-pub fn cycles_in(seconds: Seconds) -> u32 { u32(seconds) * cycles_per_second }
 
 // Tells the heaters of one group to pause. Copies of an order have the same serial number, and the
 // sender changes it for each new order.
@@ -42,17 +35,6 @@ pub fn from_word(word: u64) -> Order? {
 }
 
 fn checksum(body: u32) -> u16 { ~update_crc(0, body) }
-
-// Adds four bytes to a CRC. This runs seldom, so it goes a bit at a time and needs no table.
-pub fn update_crc(so_far: u16, bytes: u32) -> u16 {
-  var crc = so_far
-  for bit in 0..32 {
-    carry = (crc >> 15) ^ u16.wrap((bytes >> (31 - bit)) & 1)
-    crc = (crc <<% 1) ^ (carry *% polynomial)
-  }
-
-  crc
-}
 
 pub proof fn every_order_reads_back(order: Order) { claim from_word(to_word(order)) == order }
 

@@ -15,10 +15,11 @@ import ./marks { MarkFinder }
 import ./order as orders
 import ./power { PowerMeter }
 import ./rota as rotas
+import ./seconds
 
 pub type Order = orders.Order
 pub type Rota = rotas.Rota
-pub type Seconds = orders.Seconds
+pub type Seconds = seconds.Seconds
 pub type SampleRate = cycles.SampleRate
 pub type Peak = cycles.Peak
 

@@ -11,7 +11,7 @@
 
 must not panic
 
-import ./order { update_crc }
+import ./crc16 { crcs_add_up, update_crc }
 
 pub const body_bits = 64
 pub const checksum_bits = 16
@@ -98,9 +98,4 @@ pub proof fn flips_add_up(body: u64, flipped: u64) {
   prove u32.wrap(body ^ flipped) == u32.wrap(body) ^ u32.wrap(flipped)
   crcs_add_up(0, high, 0, flipped_high)
   crcs_add_up(update_crc(0, high), u32.wrap(body), update_crc(0, flipped_high), u32.wrap(flipped))
-}
-
-proof fn crcs_add_up(crc: u16, bytes: u32, other_crc: u16, other_bytes: u32) {
-  claim update_crc(crc ^ other_crc, bytes ^ other_bytes)
-    == update_crc(crc, bytes) ^ update_crc(other_crc, other_bytes) by bits
 }

@@ -4,8 +4,8 @@ must not panic
 
 part proofs/turns
 
-import ./order { Seconds, cycles_in, cycles_per_second }
 import ./rota { ValidRota }
+import ./seconds { Seconds, cycles_in, cycles_per_second }
 
 type Groups = u8 where 2 <= it <= 16
 
