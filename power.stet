@@ -6,7 +6,12 @@
 
 must not panic
 
-import ./cycles { Cycle, Peak }
+import ./cycles { Cycle }
+import ./usual_wave { Peak, usual_energy }
+
+// A strong cycle has at least a fifth of the usual power. That leaves room for a marked cycle at
+// half the usual height, which has 23%.
+const strong_divisor = 5
 
 // Three simulated days of the worst white noise never raised the trust from 0 to more than 42.
 const enough_trust = 48
@@ -33,8 +38,6 @@ pub fn PowerMeter.push(edit self, cycle: Cycle?) -> Bool {
   had_power
 }
 
-// The floor is a fifth of the usual power, which is half the peak's square. That leaves room for a
-// marked cycle at half the usual height, which has 23%.
 fn is_strong(cycle: Cycle, peak: Peak) -> Bool {
-  cycle.energy >= (Int(cycle.size) * Int(peak) * Int(peak)).ceil_div(10)
+  cycle.energy >= usual_energy(cycle.size, peak, strong_divisor, :up)
 }

@@ -10,6 +10,8 @@ test has_power {
   1000, 21, 2_000_000               => false
   64, 14, 5735                      => true
   64, 14, 5734                      => false
+  69, 21, 9999                      => true
+  69, 21, 9998                      => false  // A fifth is 9,998.1, so it has to be rounded just once.
   32_767, 20_000, 2_147_352_578_000 => true
   32_767, 20_000, 2_147_352_577_999 => false
 }

@@ -13,15 +13,17 @@ import ./frame { Reader }
 import ./heater { Heater, Policy }
 import ./marks { MarkFinder }
 import ./order as orders
+import ./period
 import ./power { PowerMeter }
 import ./rota as rotas
 import ./seconds
+import ./usual_wave
 
 pub type Order = orders.Order
 pub type Rota = rotas.Rota
 pub type Seconds = seconds.Seconds
-pub type SampleRate = cycles.SampleRate
-pub type Peak = cycles.Peak
+pub type SampleRate = period.SampleRate
+pub type Peak = usual_wave.Peak
 
 pub data Settings {
   // The listener obeys only the commands for this group.

@@ -1,15 +1,17 @@
 // Rules about whole runs, which users can't import. Each function drives the real code, keeps its
 // own account of what happened, and is proved never to see the rule broken.
-import ./cycles { Cycle, CycleClock, Peak, SampleRate }
+import ./cycles { Cycle, CycleClock }
 import ./heater { Heater, Policy, State }
 import ./marks { MarkFinder }
 import ./order { Order }
+import ./period { SampleRate }
 import ./power { PowerMeter }
 import ./powerline { Decision, Listener, Settings }
 import ./proofs/calendar { Calendar, turns_are_the_calendars }
 import ./proofs/observer { Observer, Seen }
 import ./rota { Rota, ValidRota }
 import ./turns { Turns, Uptake }
+import ./usual_wave { Peak }
 
 pub type Event = cycle(Bool) | heard(Order) | heard_rota(ValidRota) | turn
 
@@ -134,7 +136,7 @@ pub fn clock_never_stops(sample_rate: SampleRate, peak: Peak, chunks: [List<i16>
   longest_wait = Int(sample_rate) * 30 / 1000 + 1
   var clock = CycleClock(sample_rate, peak), waited = 0
   for chunk in chunks {
-    invariant clock.sample_rate == sample_rate and 0 <= 256 * waited <= clock.elapsed
+    invariant clock.period.sample_rate == sample_rate and 0 <= 256 * waited <= clock.elapsed
 
     tick = clock.scan(chunk)
     waited += tick?.samples_used else chunk.size
@@ -540,14 +542,14 @@ spec fn heating_in(listener: Listener, sample: i16) -> Int {
 proof fn heat_is_real(listener: Listener, sample: i16) {
   spec size = heating_in(listener, sample)
   claim if size > 0 {
-    1000 * size >= 12 * listener.clock.sample_rate
+    1000 * size >= 12 * listener.clock.period.sample_rate
       and size * (listener.meter.peak * listener.meter.peak) <= 10 * listener.clock.energy
       and listener.clock.began_at_crossing()
       and listener.clock.step(sample).tick is not none
   }
 
   // So what's owed never falls by more than the time that was counted.
-  spec (rate, next) = (listener.clock.sample_rate, listener.step(sample))
+  spec (rate, next) = (listener.clock.period.sample_rate, listener.step(sample))
   claim if listener.is_heater_on() and next.is_heater_on() {
     12 * rate * listener.heater.cycles_left - 12 * rate * next.heater.cycles_left <= 1000 * size
   }
@@ -557,7 +559,7 @@ proof fn heat_is_real(listener: Listener, sample: i16) {
 
 // A cycle lasts at most 31 ms, and each one shortens a pause.
 proof fn pause_runs_down(listener: Listener, sample: i16) {
-  spec (rate, next) = (listener.clock.sample_rate, listener.step(sample))
+  spec (rate, next) = (listener.clock.period.sample_rate, listener.step(sample))
   claim 1000 * (listener.clock.elapsed + 256) <= 256 * 31 * rate
   claim if listener.clock.step(sample).tick is none {
     next.heater == listener.heater and next.clock.elapsed == listener.clock.elapsed + 256
@@ -568,7 +570,7 @@ proof fn pause_runs_down(listener: Listener, sample: i16) {
 
 spec fn is_set_to(listener: Listener, settings: Settings) -> Bool {
   Settings { group, max_pause_seconds, min_heating_seconds, sample_rate, peak } = settings
-  listener.clock.sample_rate == sample_rate
+  listener.clock.period.sample_rate == sample_rate
     and listener.meter.peak == peak
     and listener.heater.policy() == Policy { group, max_pause_seconds, min_heating_seconds }
 }

@@ -5,9 +5,9 @@ pub data Step { clock: CycleClock, tick: Tick? }
 
 // What one sample does, without the shortcuts that `scan` takes. Only proofs call this.
 pub fn CycleClock.step(self, sample: i16) -> Step {
-  margin = reach(@period, @last_ending)
+  margin = reach(@period.length, @last_ending)
   elapsed = @elapsed + one_sample
-  is_open = elapsed >= @period - margin
+  is_open = elapsed >= @period.length - margin
   has_risen = is_open and @rise_left > 0 and sample > @threshold()
   if has_risen and @is_live(elapsed, @energy) {
     var clock = self
@@ -22,12 +22,12 @@ pub fn CycleClock.step(self, sample: i16) -> Step {
   rise_left: u16 = if not is_open or has_risen {
     0
   } else if sample < -@threshold() {
-    u16(@period / (4 * one_sample) + 1)
+    u16(@period.length / (4 * one_sample) + 1)
   } else {
     @rise_left.saturating_sub(1)
   }
 
-  if elapsed >= @period + margin {
+  if elapsed >= @period.length + margin {
     var clock = self
     clock.bridge(elapsed, @energy, rise_left)
     return Step { clock, tick: Tick { samples_used: 1, steady: none } }
@@ -52,7 +52,8 @@ pub spec fn waited(clock: CycleClock, samples: [i16], count: Int) -> CycleClock?
 proof fn early_samples_only_add_up(clock: CycleClock, samples: [i16], count: Int) {
   require 0 <= count <= samples.size
   require count == 0
-    or clock.elapsed + count * one_sample < clock.period - reach(clock.period, clock.last_ending)
+    or clock.elapsed + count * one_sample
+      < clock.period.length - reach(clock.period.length, clock.last_ending)
   claim waited(clock, samples, count) is some(later)
     and later.elapsed == clock.elapsed + count * one_sample
     and later.energy == clock.energy + samples[..count].sum(sample => Int(sample) * Int(sample))
@@ -63,19 +64,13 @@ proof fn early_samples_only_add_up(clock: CycleClock, samples: [i16], count: Int
 }
 
 spec fn is_same_cycle(a: CycleClock, b: CycleClock) -> Bool {
-  a.sample_rate == b.sample_rate
-    and a.peak == b.peak
-    and a.mean_power == b.mean_power
-    and a.period == b.period
-    and a.period_total == b.period_total
-    and a.last_ending == b.last_ending
-    and a.was_sound == b.was_sound
+  a.period == b.period and a.liveness == b.liveness and a.last_ending == b.last_ending
 }
 
 // A steady cycle lasts at least 12 ms, and is measured from all the samples since the last one.
 pub proof fn steady_cycles_take_time(clock: CycleClock, sample: i16) {
   claim if clock.step(sample).tick?.steady is some(cycle) {
-    1000 * cycle.size >= 12 * clock.sample_rate
+    1000 * cycle.size >= 12 * clock.period.sample_rate
       and clock.began_at_crossing()
       and cycle.size == clock.elapsed / 256 + 1
       and cycle.energy == clock.energy
