@@ -1,4 +1,5 @@
-// Which cycles carry a mark. An order's command is a flag, and then its 48 bits:
+// Which cycles carry a mark. A command is a flag, and then some slots of 12 cycles. An order's
+// slots are its 48 bits:
 //
 //   flag   M........M..........M........M..
 //   0      M...M...M...
@@ -15,7 +16,7 @@
 // flag, but never two. So a flag that lacks its last mark needs two of the last bit's.
 //
 // A rota's command is four plain cycles, the same flag, a preamble and then its 80 bits. The
-// preamble has seven slots, each as long as a bit. They're blank, but for the middle one:
+// preamble has seven slots, which are blank but for the middle one:
 //
 //   key    .M...M...M..
 //
@@ -33,8 +34,10 @@ import ./rota {
 }
 
 const flag_cycles = 32
-const bit_cycles = 12
-pub const command_cycles = flag_cycles + word_bits * bit_cycles
+const slot_cycles = 12
+
+const order_slots = word_bits
+pub const command_cycles = flag_cycles + order_slots * slot_cycles
 
 const preamble_slots = 7
 const key_slot = 3
@@ -43,7 +46,7 @@ const rota_slots = preamble_slots + body_bits + checksum_bits
 // The plain cycles make a rota's command last just 18 seconds. An age is in whole seconds, so its
 // copies can then be sent back to back.
 const lead_cycles = 4
-pub const rota_cycles = lead_cycles + flag_cycles + rota_slots * bit_cycles
+pub const rota_cycles = lead_cycles + flag_cycles + rota_slots * slot_cycles
 
 // The first cycle is the highest bit.
 const flag_marks: u32 = 0b1000_0000_0100_0000_0000_1000_0000_0100
@@ -58,17 +61,7 @@ pub fn marks_for(order: Order) -> [Bool; command_cycles] {
 
   word = to_word(order)
   var marks = [false; command_cycles]
-  for at in 0..flag_cycles { marks[at] = (flag_marks >> (flag_cycles - 1 - at)) & 1 == 1 }
-  for bit in 0..word_bits {
-    pattern = if (word >> (word_bits - 1 - bit)) & 1 == 1 { one_marks } else { zero_marks }
-    start = flag_cycles + bit * bit_cycles
-    for at in 0..bit_cycles {
-      invariant every done in 0..start + at { marks[done] == is_sent(word, done) }
-
-      marks[start + at] = (pattern >> (bit_cycles - 1 - at)) & 1 == 1
-    }
-  }
-
+  write_frame(edit marks, order_slots, slot => order_slot_marks(word, slot))
   marks
 }
 
@@ -78,27 +71,41 @@ pub fn marks_for_rota(rota: ValidRota) -> [Bool; rota_cycles] {
 
   body = to_body(rota)
   var marks = [false; rota_cycles]
-  for at in 0..flag_cycles {
-    marks[lead_cycles + at] = (flag_marks >> (flag_cycles - 1 - at)) & 1 == 1
-  }
+  write_frame(edit marks[lead_cycles..], rota_slots, slot => rota_slot_marks(body, slot))
+  marks
+}
 
-  for slot in 0..rota_slots {
-    invariant every done in 0..36 + 12 * slot { marks[done] == is_sent_in_rota(body, done) }
+// Writes the flag, and then each slot's marks.
+inline fn write_frame(edit marks: [Bool], slots: Int, slot_marks: pure fn(Slot) -> u32) {
+  require 0 <= slots <= rota_slots, marks.size == flag_cycles + slots * slot_cycles
+  claim every at in 0..marks.size { marks[at] == is_in_frame(at, slot_marks) }
 
-    pattern = slot_marks(body, slot)
-    start = lead_cycles + flag_cycles + slot * bit_cycles
-    for at in 0..bit_cycles {
-      marks[start + at] = (pattern >> (bit_cycles - 1 - at)) & 1 == 1
+  for at in 0..flag_cycles { marks[at] = (flag_marks >> (flag_cycles - 1 - at)) & 1 == 1 }
+  for slot in 0..slots {
+    invariant every done in 0..flag_cycles + slot * slot_cycles {
+      marks[done] == is_in_frame(done, slot_marks)
+    }
+
+    pattern = slot_marks(slot)
+    start = flag_cycles + slot * slot_cycles
+    for at in 0..slot_cycles {
+      marks[start + at] = (pattern >> (slot_cycles - 1 - at)) & 1 == 1
     }
   }
-
-  marks
 }
 
 type Slot = Int where 0 <= it < rota_slots
 
+// The marks in one slot after an order's flag.
+fn order_slot_marks(word: u64, slot: Slot) -> u32 {
+  require slot < order_slots
+  claim result == if has_bit(word, 47 - slot) { one_marks } else { zero_marks }
+
+  bit_marks(word >> (order_slots - 1 - slot))
+}
+
 // The marks in one slot after a rota's flag.
-fn slot_marks(body: u64, slot: Slot) -> u32 {
+fn rota_slot_marks(body: u64, slot: Slot) -> u32 {
   claim if slot >= 7 {
     result == if slot_is_one(body, slot) { one_marks } else { zero_marks }
   }
@@ -114,26 +121,30 @@ fn slot_marks(body: u64, slot: Slot) -> u32 {
     body >> (later - checksum_bits)
   }
 
+  bit_marks(bits)
+}
+
+// The marks for the lowest of these bits.
+fn bit_marks(bits: u64) -> u32 {
   if bits & 1 == 1 { one_marks } else { zero_marks }
 }
 
 pub type Command = order(Order) | rota(ValidRota)
 
-type CyclesLeft = u16 where it <= rota_slots * bit_cycles
+// An optional Kind would take a listener over 100 bytes.
+type Kind = unknown | order | rota
+
+type CyclesLeft = u16 where it <= rota_slots * slot_cycles
 
 // `recent` has the last 32 cycles' marks, and `word` the bits read since the flag, each with the
-// newest lowest. `cycles_left` is 0 between commands. The flag `may_be_late` if it lacked its last
-// mark. A command is taken for an order until its first slot turns out to be blank.
-pub type Reader {
-  word: u64,
-  recent: u32,
-  cycles_left: CyclesLeft,
-  may_be_late: Bool,
-  is_rota: Bool,
-}
+// newest lowest. The flag `may_be_late` if it lacked its last mark.
+//
+// `cycles_left` counts down to the end of the first slot, which gives the command's `kind`, and
+// then to the end of the command. It's 0 between commands.
+pub type Reader { word: u64, recent: u32, cycles_left: CyclesLeft, may_be_late: Bool, kind: Kind }
 
 pub fn Reader.new() -> Reader {
-  Reader { word: 0, recent: 0, cycles_left: 0, may_be_late: false, is_rota: false }
+  Reader { word: 0, recent: 0, cycles_left: 0, may_be_late: false, kind: :unknown }
 }
 
 // Takes the next cycle, and returns the good command that it completes, if any.
@@ -142,45 +153,68 @@ pub fn Reader.push(edit self, is_marked: Bool) -> Command? {
 
   // A flag always starts over, so a command that was cut short can't swallow the next.
   if is_flag(@recent) {
-    @word = 0
-    @cycles_left = word_bits * bit_cycles
+    (@word, @cycles_left, @kind) = (0, slot_cycles, :unknown)
     @may_be_late = @recent & last_flag_mark == 0
-    @is_rota = false
     return none
   }
 
   if @cycles_left == 0 { return none }
   @cycles_left -= 1
-  if @cycles_left % bit_cycles != 0 { return none }
-  if @is_rota { return :rota(try @end_rota_slot()) }
-  bit = last_bit(@recent) else {
-    @is_rota = @cycles_left == (word_bits - 1) * bit_cycles and last_bit_marks(@recent) == 0
-    @cycles_left = if @is_rota { (rota_slots - 1) * bit_cycles } else { 0 }
-    return none
+  if @cycles_left % slot_cycles != 0 { return none }
+  match @kind {
+    :unknown => {
+      @end_first_slot()
+      none
+    }
+    :order => :order(try @end_order_slot())
+    :rota => :rota(try @end_rota_slot())
   }
+}
 
-  @word = (@word <<% 1) | bit
-  if @cycles_left > 0 { return none }
-  if @may_be_late and last_bit_marks(@recent).count_ones() < 2 { return none }
-  :order(try from_word(@word))
+// The first slot is blank in a rota, and holds a bit in an order.
+fn Reader.end_first_slot(edit self) {
+  if last_slot_marks(@recent) == 0 {
+    (@kind, @cycles_left) = (:rota, (rota_slots - 1) * slot_cycles)
+  } else {
+    (@kind, @cycles_left) = (:order, (order_slots - 1) * slot_cycles)
+    _ = @read_bit()
+  }
+}
+
+fn Reader.end_order_slot(edit self) -> Order? {
+  if not @read_bit() or @cycles_left > 0 { return none }
+  if @may_be_late and last_slot_marks(@recent).count_ones() < 2 { return none }
+  from_word(@word)
 }
 
 // `word` only has room for the body, so the checksum is compared a bit at a time, as it arrives.
 fn Reader.end_rota_slot(edit self) -> ValidRota? {
-  require @cycles_left < rota_slots * bit_cycles
+  require @cycles_left < rota_slots * slot_cycles
 
-  slot = rota_slots - 1 - Int(@cycles_left) / bit_cycles
+  slot = rota_slots - 1 - Int(@cycles_left) / slot_cycles
   if preamble_slots <= slot < preamble_slots + body_bits {
-    if last_bit(@recent) is some(bit) { @word = (@word <<% 1) | bit } else { @cycles_left = 0 }
+    _ = @read_bit()
     return none
   }
 
-  if not could_be(last_bit_marks(@recent), slot_marks(@word, slot)) {
+  if not could_be(last_slot_marks(@recent), rota_slot_marks(@word, slot)) {
     @cycles_left = 0
     return none
   }
 
   if @cycles_left > 0 { none } else { from_body(@word) }
+}
+
+// Adds the bit in the last slot to the word. If there's none, it drops the command and returns
+// false.
+fn Reader.read_bit(edit self) -> Bool {
+  bit = last_bit(@recent) else {
+    @cycles_left = 0
+    return false
+  }
+
+  @word = (@word <<% 1) | bit
+  true
 }
 
 // Whether a slot has none but the marks that were sent, and at least one of those if there were
@@ -191,9 +225,9 @@ fn is_flag(recent: u32) -> Bool { recent & ~flag_marks == 0 and recent.count_one
 
 // Returns the bit that the last 12 cycles spell, or none if they're blank or have a stray mark.
 fn last_bit(recent: u32) -> u64? {
-  marks = last_bit_marks(recent)
+  marks = last_slot_marks(recent)
   if marks == 0 { return none }
   if marks & ~zero_marks == 0 { 0 } else if marks & ~one_marks == 0 { 1 } else { none }
 }
 
-fn last_bit_marks(recent: u32) -> u32 { recent & ((1 << bit_cycles) - 1) }
+fn last_slot_marks(recent: u32) -> u32 { recent & ((1 << slot_cycles) - 1) }

@@ -55,7 +55,7 @@ test "an order is read whatever came before it" (before: List<Bool>, order: Orde
 
 test "an order that's cut short anywhere is dropped, and the next is read" {
   next = Order { ..sample, serial: 7 }
-  for size in 0..command_cycles - bit_cycles {
+  for size in 0..command_cycles - slot_cycles {
     var marks = copy marks_for(sample)[..size]
     marks.extend(marks_for(next))
     expect read_all(marks) == [next]
@@ -71,9 +71,9 @@ test "an order survives losing the marks of any eight cycles in a row" (order: O
 }
 
 test "a bit with no marks left spoils an order" {
-  for start in flag_cycles..command_cycles by bit_cycles {
+  for start in flag_cycles..command_cycles by slot_cycles {
     var marks = marks_for(sample)
-    marks[start..start + bit_cycles].fill(false)
+    marks[start..start + slot_cycles].fill(false)
     expect read_all(marks).is_empty()
   }
 }
@@ -112,9 +112,9 @@ test "a stray mark anywhere spoils an order" {
 }
 
 test "an order's bit that's neatly replaced by the other is caught by the CRC" {
-  for start in flag_cycles..command_cycles by bit_cycles {
+  for start in flag_cycles..command_cycles by slot_cycles {
     var marks = marks_for(sample)
-    for at in start..start + bit_cycles by 2 { marks[at] = not marks[at] }
+    for at in start..start + slot_cycles by 2 { marks[at] = not marks[at] }
     expect read_all(marks).is_empty()
   }
 }
@@ -140,7 +140,7 @@ test "a rota's command is the flag, the preamble, the body and its checksum" {
 
 // Where a rota's slots begin, and the first that's a bit.
 const first_slot = lead_cycles + flag_cycles
-const first_bit = first_slot + preamble_slots * bit_cycles
+const first_bit = first_slot + preamble_slots * slot_cycles
 
 test "a rota is read whatever came before it" (before: List<Bool>, seed: RotaSeed) {
   expect read_rotas(before + marks_for_rota(seed.rota())) == [seed.rota()]
@@ -148,14 +148,14 @@ test "a rota is read whatever came before it" (before: List<Bool>, seed: RotaSee
 
 test "a rota that's cut short anywhere is dropped, and the next command is read" {
   sent = marks_for_rota(three_groups)
-  for size in 0..rota_cycles - bit_cycles {
+  for size in 0..rota_cycles - slot_cycles {
     expect read_rotas(sent[..size] + sent) == [three_groups]
     expect read_all(sent[..size] + marks_for(sample)) == [sample]
   }
 }
 
 test "an order that's cut short anywhere doesn't spoil the rota after it" {
-  for size in 0..command_cycles - bit_cycles {
+  for size in 0..command_cycles - slot_cycles {
     expect read_rotas(marks_for(sample)[..size] + marks_for_rota(three_groups)) == [three_groups]
   }
 }
@@ -174,17 +174,17 @@ test "a rota needs just three of its flag's marks, and one of the key's and each
   marks[lead_cycles + each(0, 9, 20, 29)] = false
   kept = each(0..3)
   for at in first_slot..rota_cycles {
-    if (at - first_slot) % bit_cycles / 4 != kept { marks[at] = false }
+    if (at - first_slot) % slot_cycles / 4 != kept { marks[at] = false }
   }
 
   expect read_rotas(marks) == [three_groups]
 }
 
 test "a key or a bit with no marks left spoils a rota" {
-  for start in first_slot..rota_cycles by bit_cycles {
+  for start in first_slot..rota_cycles by slot_cycles {
     var marks = marks_for_rota(three_groups)
-    if not marks[start..start + bit_cycles].has(true) { continue }
-    marks[start..start + bit_cycles].fill(false)
+    if not marks[start..start + slot_cycles].has(true) { continue }
+    marks[start..start + slot_cycles].fill(false)
     expect read_commands(marks).is_empty()
   }
 }
@@ -199,9 +199,9 @@ test "a stray mark anywhere from its flag on spoils a rota" {
 }
 
 test "a rota's bit that's neatly replaced by the other is caught by the CRC" {
-  for start in first_bit..rota_cycles by bit_cycles {
+  for start in first_bit..rota_cycles by slot_cycles {
     var marks = marks_for_rota(three_groups)
-    for at in start..start + bit_cycles by 2 { marks[at] = not marks[at] }
+    for at in start..start + slot_cycles by 2 { marks[at] = not marks[at] }
     expect read_commands(marks).is_empty()
   }
 }

@@ -102,22 +102,23 @@ spec fn spelled_word(marks: [Bool], end: Int, bits: Int) -> u64? {
 
 // The reader has been given the marks before `end`.
 pub spec fn Reader.has_read(self, marks: [Bool], end: Int) -> Bool {
-  0 <= end <= marks.size
-    and remembers(@recent, marks, end)
-    and if since_flag(marks, end) is some(cycles)
-        and cycles < 576
-        and spelled_word(marks, end - cycles % 12, cycles / 12) is some(word) {
-          not @is_rota
-            and @cycles_left == 576 - cycles
-            and @word == word
-            and @may_be_late == not is_mark(marks, end - cycles - 3)
-        } else if since_flag(marks, end) is some(cycles)
-            and cycles < 1044
-            and spelled_body(marks, end - cycles % 12, cycles / 12) is some(body) {
-              @is_rota and @cycles_left == 1044 - cycles and @word == body
-            } else {
-              @cycles_left == 0
-            }
+  0 <= end <= marks.size and remembers(@recent, marks, end) and @is_in_place(marks, end)
+}
+
+// The reader is as far into a command as the marks since the last flag spell one.
+spec fn Reader.is_in_place(self, marks: [Bool], end: Int) -> Bool {
+  cycles = since_flag(marks, end) else return @cycles_left == 0
+  (slots, slots_end) = (cycles / 12, end - cycles % 12)
+  knows_flag = @may_be_late == not is_mark(marks, end - cycles - 3)
+  if slots == 0 {
+    @kind == :unknown and @cycles_left == 12 - cycles and @word == 0 and knows_flag
+  } else if cycles < 576 and spelled_word(marks, slots_end, slots) is some(word) {
+    @kind == :order and @cycles_left == 576 - cycles and @word == word and knows_flag
+  } else if cycles < 1044 and spelled_body(marks, slots_end, slots) is some(body) {
+    @kind == :rota and @cycles_left == 1044 - cycles and @word == body
+  } else {
+    @cycles_left == 0
+  }
 }
 
 // Whatever is on the line, the reader gives a command exactly when it ends. This drives the real
@@ -195,7 +196,7 @@ proof fn flag_is_spelled(recent: u32, marks: [Bool], end: Int) {
 
 proof fn last_bit_is_spelled(recent: u32, marks: [Bool], end: Int) {
   require end <= marks.size, remembers(recent, marks, end)
-  claim (last_bit_marks(recent).count_ones() >= 2) == has_two_marks(marks, end)
+  claim (last_slot_marks(recent).count_ones() >= 2) == has_two_marks(marks, end)
   claim if end >= 12 {
     last_bit(recent)
       == if spells_bit(marks, end, false) {
@@ -210,16 +211,18 @@ proof fn last_bit_is_spelled(recent: u32, marks: [Bool], end: Int) {
 
 proof fn slot_is_spelled(recent: u32, marks: [Bool], end: Int, body: u64, slot: Int) {
   require end <= marks.size, remembers(recent, marks, end)
-  claim (last_bit_marks(recent) == 0) == is_blank(marks, end)
+  claim (last_slot_marks(recent) == 0) == is_blank(marks, end)
   claim if end >= 12 and 0 <= slot < 87 {
-    could_be(last_bit_marks(recent), slot_marks(body, slot)) == spells_slot(marks, end, body, slot)
+    could_be(last_slot_marks(recent), rota_slot_marks(body, slot))
+      == spells_slot(marks, end, body, slot)
   }
 
   last_bit_is_spelled(recent, marks, end)
-  prove (last_bit_marks(recent) == 0) == is_blank(marks, end)
-  prove could_be(last_bit_marks(recent), key_marks) == spells_key(marks, end)
+  prove (last_slot_marks(recent) == 0) == is_blank(marks, end)
+  prove could_be(last_slot_marks(recent), key_marks) == spells_key(marks, end)
   if 7 <= slot < 87 {
-    prove slot_marks(body, slot) == if slot_is_one(body, slot) { one_marks } else { zero_marks }
+    prove rota_slot_marks(body, slot)
+      == if slot_is_one(body, slot) { one_marks } else { zero_marks }
   }
 }
 

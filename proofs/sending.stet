@@ -1,5 +1,11 @@
 part of frame
 
+// Whether this cycle is marked in a flag that's followed by slots with these marks.
+spec fn is_in_frame(at: Int, slot_marks: pure fn(Slot) -> u32) -> Bool {
+  if at < 32 { return at == 0 or at == 9 or at == 20 or at == 29 }
+  has_bit(slot_marks((at - 32) / 12), 11 - (at - 32) % 12)
+}
+
 // Whether a sender marks this cycle of the word's command.
 pub spec fn is_sent(word: u64, at: Int) -> Bool {
   if at < 32 { return at == 0 or at == 9 or at == 20 or at == 29 }
