@@ -29,6 +29,7 @@ must not panic
 part proofs/frame, proofs/losses, proofs/sending
 
 import ./order { Order, every_order_reads_back, from_word, to_word, word_bits }
+import ./proofs/layout
 import ./rota {
   ValidRota, body_bits, checksum, checksum_bits, every_rota_reads_back, from_body, to_body,
 }
@@ -57,7 +58,7 @@ const key_marks: u32 = 0b0100_0100_0100
 
 // Returns whether each cycle of the order's command is marked.
 pub fn marks_for(order: Order) -> [Bool; command_cycles] {
-  claim every at in 0..608 { result[at] == is_sent(to_word(order), at) }
+  claim every at in 0..layout.order_cycles { result[at] == is_sent(to_word(order), at) }
 
   word = to_word(order)
   var marks = [false; command_cycles]
@@ -67,7 +68,7 @@ pub fn marks_for(order: Order) -> [Bool; command_cycles] {
 
 // Returns whether each cycle of the rota's command is marked.
 pub fn marks_for_rota(rota: ValidRota) -> [Bool; rota_cycles] {
-  claim every at in 0..1080 { result[at] == is_sent_in_rota(to_body(rota), at) }
+  claim every at in 0..layout.rota_cycles { result[at] == is_sent_in_rota(to_body(rota), at) }
 
   body = to_body(rota)
   var marks = [false; rota_cycles]
@@ -99,14 +100,14 @@ type Slot = Int where 0 <= it < rota_slots
 // The marks in one slot after an order's flag.
 fn order_slot_marks(word: u64, slot: Slot) -> u32 {
   require slot < order_slots
-  claim result == if has_bit(word, 47 - slot) { one_marks } else { zero_marks }
+  claim result == if has_bit(word, layout.order_slots - 1 - slot) { one_marks } else { zero_marks }
 
   bit_marks(word >> (order_slots - 1 - slot))
 }
 
 // The marks in one slot after a rota's flag.
 fn rota_slot_marks(body: u64, slot: Slot) -> u32 {
-  claim if slot >= 7 {
+  claim if slot >= layout.first_body_slot {
     result == if slot_is_one(body, slot) { one_marks } else { zero_marks }
   }
 

@@ -15,6 +15,7 @@ import ./marks { MarkFinder }
 import ./order as orders
 import ./period
 import ./power { PowerMeter }
+import ./proofs/layout
 import ./rota as rotas
 import ./seconds
 import ./usual_wave
@@ -137,7 +138,9 @@ pub const command_cycles = frame.command_cycles
 // For a sender: whether to mark each cycle of the order's command. To mark a cycle, lower the first
 // half of it by 8%.
 pub fn marks_for(order: Order) -> [Bool; command_cycles] {
-  claim every at in 0..608 { result[at] == frame.is_sent(orders.to_word(order), at) }
+  claim every at in 0..layout.order_cycles {
+    result[at] == frame.is_sent(orders.to_word(order), at)
+  }
 
   frame.marks_for(order)
 }
@@ -150,7 +153,9 @@ pub fn marks_for_rota(rota: Rota) -> [Bool; rota_cycles]? {
   claim never panics
   claim (result is not none) == rotas.is_within_limits(rota)
   claim if result is some(marks) {
-    every at in 0..1080 { marks[at] == frame.is_sent_in_rota(rotas.to_body(rota), at) }
+    every at in 0..layout.rota_cycles {
+      marks[at] == frame.is_sent_in_rota(rotas.to_body(rota), at)
+    }
   }
 
   frame.marks_for_rota(try rotas.ValidRota.of(rota))

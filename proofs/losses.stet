@@ -30,7 +30,7 @@ spec fn is_made_of(marks: [Bool], sent: [Sent]) -> Bool {
 }
 
 spec fn cycles_of(command: Command) -> Int {
-  if command is :rota(_) { 1080 } else { 608 }
+  if command is :rota(_) { layout.rota_cycles } else { layout.order_cycles }
 }
 
 spec fn end_of(sent: Sent) -> Int { sent.start + cycles_of(sent.command) }
@@ -55,32 +55,34 @@ spec fn outline_of(sent: Sent) -> Outline {
 }
 
 spec fn Outline.end(self) -> Int {
-  @start + if @is_rota { 1080 } else { 608 }
+  @start + if @is_rota { layout.rota_cycles } else { layout.order_cycles }
 }
 
 // Whether any command with this outline marks the cycle.
 spec fn Outline.may_mark(self, cycle: Int) -> Bool {
   at = cycle - @start
   if @is_rota { return may_be_in_rota(at) }
-  at == 0 or at == 9 or at == 20 or at == 29 or 32 <= at < 608 and at % 2 == 0
+  layout.is_flag_mark(at) or layout.flag_cycles <= at < layout.order_cycles and at % 2 == 0
 }
 
-// Any command that overlaps 608 cycles covers the first or the last of them. Where there's none, an
-// order just outside them stands in.
+// Any command that overlaps an order's length of cycles covers the first or the last of them. Where
+// there's none, an order just outside them stands in.
 spec fn early_outline(sent: [Sent], start: Int) -> Outline {
-  over = command_over(sent, start) else return Outline { start: start - 608, is_rota: false }
+  over = command_over(sent, start)
+    else return Outline { start: start - layout.order_cycles, is_rota: false }
   outline_of(over)
 }
 
 spec fn late_outline(sent: [Sent], start: Int) -> Outline {
-  over = command_over(sent, start + 607) else return Outline { start: start + 608, is_rota: false }
+  over = command_over(sent, start + layout.order_cycles - 1)
+    else return Outline { start: start + layout.order_cycles, is_rota: false }
   outline_of(over)
 }
 
 spec fn are_all_from(marks: [Bool], start: Int, early: Outline, late: Outline) -> Bool {
   early.start <= start
     and (early == late or start < late.start and early.end() <= late.start)
-    and every at in start..start + 608 {
+    and every at in start..start + layout.order_cycles {
       if is_mark(marks, at) { early.may_mark(at) or late.may_mark(at) }
     }
 }
@@ -90,7 +92,7 @@ proof fn two_commands_are_enough(sent: [Sent], marks: [Bool], start: Int) {
   claim are_all_from(marks, start, early_outline(sent, start), late_outline(sent, start))
 
   spec (early, late) = (early_outline(sent, start), late_outline(sent, start))
-  prove every at in start..start + 608 {
+  prove every at in start..start + layout.order_cycles {
     if is_mark(marks, at) { early.may_mark(at) or late.may_mark(at) }
   }
 }
@@ -99,14 +101,14 @@ proof fn two_commands_are_enough(sent: [Sent], marks: [Bool], start: Int) {
 pub proof fn only_sent_orders_are_read(sent: [Sent], marks: [Bool], end: Int) {
   require is_made_of(marks, sent)
   claim if order_ending(marks, end) is some(order) {
-    sent.has(Sent { start: end - 608, command: :order(order) })
+    sent.has(Sent { start: end - layout.order_cycles, command: :order(order) })
   }
 
   if order_ending(marks, end) is some(order) {
-    spec start = end - 608
+    spec start = end - layout.order_cycles
     spec (early, late) = (early_outline(sent, start), late_outline(sent, start))
-    word_is_spelled(marks, end, 48)
-    flag_was_the_last(marks, end, 576)
+    word_is_spelled(marks, end, layout.order_slots)
+    flag_was_the_last(marks, end, layout.order_cycles_after_flag)
     two_commands_are_enough(sent, marks, start)
     if early.start != start or early.is_rota {
       no_order_is_out_of_place(marks, start, early, late, to_word(order))
@@ -137,59 +139,76 @@ proof fn no_order_is_out_of_place(
   word: u64,
 ) {
   require are_all_from(marks, start, early, late), early.start != start or early.is_rota
-  require spells_flag(marks, start + 32), not spells_flag(marks, start + 52)
-  require spells_word(marks, start + 608, word, 48)
-  claim order_ending(marks, start + 608) is none
+  require spells_flag(marks, start + layout.flag_cycles),
+    not spells_flag(marks, start + layout.flag_cycles + layout.false_flag_shift)
+  require spells_word(marks, start + layout.order_cycles, word, layout.order_slots)
+  claim order_ending(marks, start + layout.order_cycles) is none
 
   // A flag has marks at both odd and even cycles, so it has to borrow from a real one.
   flag_is_near_a_real_one(marks, start, early, late)
 
   // That can't be a rota's, which has too few marks near it to spell the first two bits.
-  prove spells_bit(marks, start + 608 - 12 * 47, has_bit(word, 47))
-  prove spells_bit(marks, start + 608 - 12 * 46, has_bit(word, 46))
-  prove not early.is_rota and start <= early.start + 29
-    or not late.is_rota and late.start <= start + 29
+  spec (first_bit, second_bit) = (layout.order_slots - 1, layout.order_slots - 2)
+  prove spells_bit(
+    marks,
+    start + layout.order_cycles - layout.slot_cycles * first_bit,
+    has_bit(word, first_bit),
+  )
+  prove spells_bit(
+    marks,
+    start + layout.order_cycles - layout.slot_cycles * second_bit,
+    has_bit(word, second_bit),
+  )
+  prove not early.is_rota and start <= early.start + layout.last_flag_mark
+    or not late.is_rota and late.start <= start + layout.last_flag_mark
 
   // An order's bits are all at even cycles, which leaves two places for the flag.
-  prove start == early.start + 20 or start == late.start - 20
+  prove start == early.start + layout.false_flag_shift
+    or start == late.start - layout.false_flag_shift
 
   // If it's early, its first bit completes the real flag, which starts the reader over.
-  prove start == early.start + 20
+  prove start == early.start + layout.false_flag_shift
 
   // If it's late, it lacks its last mark, and its last bit has only one.
-  prove spells_bit(marks, start + 608, has_bit(word, 0))
+  prove spells_bit(marks, start + layout.order_cycles, has_bit(word, 0))
 }
 
 proof fn flag_is_near_a_real_one(marks: [Bool], start: Int, early: Outline, late: Outline) {
-  require are_all_from(marks, start, early, late), spells_flag(marks, start + 32)
-  claim start <= early.start + (if early.is_rota { 4 } else { 29 })
-    or start < late.start <= start + 29
+  require are_all_from(marks, start, early, late), spells_flag(marks, start + layout.flag_cycles)
+  claim start
+      <= early.start + (if early.is_rota { layout.rota_flag_start } else { layout.last_flag_mark })
+    or start < late.start <= start + layout.last_flag_mark
 }
 
 proof fn only_sent_rotas_are_read(sent: [Sent], marks: [Bool], end: Int) {
   require is_made_of(marks, sent)
   claim if rota_ending(marks, end) is some(rota) {
-    sent.has(Sent { start: end - 1080, command: :rota(rota) })
+    sent.has(Sent { start: end - layout.rota_cycles, command: :rota(rota) })
   }
 
   if rota_ending(marks, end) is some(rota) {
-    spec flag = end - 1076
+    spec flag = end - layout.rota_cycles + layout.rota_flag_start
     rota_is_spelled(marks, end)
-    flag_was_the_last(marks, end, 1044)
+    flag_was_the_last(marks, end, layout.rota_cycles_after_flag)
     two_commands_are_enough(sent, marks, flag)
     no_rota_is_out_of_place(
       marks,
       flag,
       early_outline(sent, flag),
       late_outline(sent, flag),
-      slot_is_one(to_body(rota), 7),
+      slot_is_one(to_body(rota), layout.first_body_slot),
     )
     if command_over(sent, flag) is some(over) and over.command is :rota(sent_rota) {
       marks_are_its_own(sent, marks, over)
-      body_is_the_one_sent(marks, end - 1080, to_body(sent_rota), to_body(rota))
+      body_is_the_one_sent(marks, end - layout.rota_cycles, to_body(sent_rota), to_body(rota))
       every_rota_reads_back(rota)
     }
   }
+}
+
+// Where a slot ends, if its flag starts at `flag`.
+spec fn slot_end(flag: Int, slot: Int) -> Int {
+  flag + layout.flag_cycles + layout.slot_cycles * (slot + 1)
 }
 
 // Near a real flag, only a rota has a key and a bit at cycles of unlike parity, in just one place.
@@ -201,26 +220,28 @@ proof fn no_rota_is_out_of_place(
   is_one: Bool,
 ) {
   require are_all_from(marks, flag, early, late)
-  require spells_flag(marks, flag + 32),
-    spells_key(marks, flag + 80),
-    spells_bit(marks, flag + 128, is_one)
-  claim early.is_rota and early.start == flag - 4
+  require spells_flag(marks, flag + layout.flag_cycles),
+    spells_key(marks, slot_end(flag, layout.key_slot)),
+    spells_bit(marks, slot_end(flag, layout.first_body_slot), is_one)
+  claim early.is_rota and early.start == flag - layout.rota_flag_start
 }
 
 proof fn body_is_the_one_sent(marks: [Bool], start: Int, sent: u64, read: u64) {
-  require spells_slots(marks, start + 1080, read, 87)
-  require every at in start..start + 1080 {
+  require spells_slots(marks, start + layout.rota_cycles, read, layout.rota_slots)
+  require every at in start..start + layout.rota_cycles {
     if is_mark(marks, at) { is_sent_in_rota(sent, at - start) }
   }
 
   claim read == sent
 
-  prove every bit in 0..64 { has_bit(read, bit) == has_bit(sent, bit) }
+  prove every bit in 0..layout.body_bits { has_bit(read, bit) == has_bit(sent, bit) }
 }
 
 proof fn word_is_the_one_sent(marks: [Bool], start: Int, sent: u64, read: u64) {
-  require sent >> 48 == 0, read >> 48 == 0, spells_word(marks, start + 608, read, 48)
-  require every at in start..start + 608 {
+  require sent >> layout.order_slots == 0,
+    read >> layout.order_slots == 0,
+    spells_word(marks, start + layout.order_cycles, read, layout.order_slots)
+  require every at in start..start + layout.order_cycles {
     if is_mark(marks, at) { is_sent(sent, at - start) }
   }
 
