@@ -1,7 +1,7 @@
 // Rules about whole runs, which users can't import. Each function drives the real code, keeps its
 // own account of what happened, and is proved never to see the rule broken.
 
-part proofs/runs
+part proofs/runs, proofs/witness
 
 import ./cycles { Cycle, CycleClock }
 import ./heater { Heater, Policy, State }
@@ -315,15 +315,11 @@ pub fn relay_obeys_its_commands(settings: Settings, samples: [i16]) -> Bool {
 
   shortest_heating = 60 * Int(settings.min_heating_seconds)
   longest_pause = 60 * Int(settings.max_pause_seconds)
-  var listener = Listener(settings), observer = Observer(settings), is_relay_on = true
+  var listener = Listener(settings), witness = Witness(settings), is_relay_on = true
   var pause_left = 0, cycles_heated = 0, cycles_cold = 0, last_obeyed: Order? = none
-  var calendar = Calendar { group: settings.group }, is_rotas_pause = false
+  var is_rotas_pause = false
   for sample in samples {
-    // The listener agrees with the observer about the line.
-    invariant is_set_to(listener, settings) and observer.is_in_step(listener)
-
-    // It agrees with the calendar about its turns.
-    invariant calendar.group == settings.group and calendar.is_in_step(listener.heater.turns)
+    invariant is_set_to(listener, settings) and witness.is_in_step(listener)
     invariant is_relay_on == listener.is_heater_on() and last_obeyed == listener.heater.last_obeyed
     invariant if is_relay_on {
       pause_left == 0 and listener.heater.cycles_left == max(shortest_heating - cycles_heated, 0)
@@ -333,16 +329,12 @@ pub fn relay_obeys_its_commands(settings: Settings, samples: [i16]) -> Bool {
 
     invariant cycles_heated == 0 or listener.heater.cycles_cold == cycles_cold
     invariant is_rotas_pause == (listener.heater.state == :off_for_turn)
-    invariant if is_rotas_pause { pause_left <= calendar.cycles_to_pause() }
 
-    spec before = listener.heater
-    watched = watch(edit observer, listener, sample)
+    watched = witness.watch(listener, sample)
+    calendar = witness.calendar
     is_relay_on = feed_one(edit listener, sample) else is_relay_on
-    if watched is some(seen) {
-      spec earlier = calendar
-      if calendar.is_replaced(seen) { is_rotas_pause = false }
-      calendar = calendar.after(seen)
-      proof cycle_goes_by_the_calendar(before, earlier, seen, calendar)
+    if watched is some(Witnessed { seen, is_new_rota }) {
+      if is_new_rota { is_rotas_pause = false }
       cycles_cold = if pause_left == 0 and seen.had_power { 0 } else { cycles_cold + 1 }
       if pause_left > 0 { pause_left -= 1 } else if seen.had_power { cycles_heated += 1 }
       if cycles_cold > longest_pause { cycles_heated = 0 }
@@ -375,18 +367,13 @@ pub fn relay_obeys_its_commands(settings: Settings, samples: [i16]) -> Bool {
 pub fn relay_is_off_only_as_asked(settings: Settings, samples: [i16]) -> Bool {
   claim result
 
-  var listener = Listener(settings), observer = Observer(settings), is_relay_on = true
+  var listener = Listener(settings), witness = Witness(settings), is_relay_on = true
   var cycles_allowed = 0, latest: Order? = none
-  var calendar = Calendar { group: settings.group }
 
   // The rota as it was when the relay last went off, if that was in a turn, and the cycles since.
   var paused_by: Calendar? = none, cycles_off = 0, is_replaced = false
   for sample in samples {
-    // The listener agrees with the observer about the line.
-    invariant is_set_to(listener, settings) and observer.is_in_step(listener)
-
-    // It agrees with the calendar about its turns.
-    invariant calendar.group == settings.group and calendar.is_in_step(listener.heater.turns)
+    invariant is_set_to(listener, settings) and witness.is_in_step(listener)
     invariant is_relay_on == listener.is_heater_on()
     invariant cycles_allowed
       >= (if is_relay_on or paused_by is not none { 0 } else { Int(listener.heater.cycles_left) })
@@ -402,18 +389,12 @@ pub fn relay_is_off_only_as_asked(settings: Settings, samples: [i16]) -> Bool {
 
     invariant (listener.heater.state == :off_for_turn)
       == (not is_relay_on and paused_by is not none and not is_replaced)
-    invariant if listener.heater.state == :off_for_turn {
-      listener.heater.cycles_left <= calendar.cycles_to_pause()
-    }
 
-    spec before = listener.heater
-    watched = watch(edit observer, listener, sample)
+    watched = witness.watch(listener, sample)
+    calendar = witness.calendar
     decision = feed_one(edit listener, sample)
-    if watched is some(seen) {
-      spec earlier = calendar
-      if calendar.is_replaced(seen) { is_replaced = true }
-      calendar = calendar.after(seen)
-      proof cycle_goes_by_the_calendar(before, earlier, seen, calendar)
+    if watched is some(Witnessed { seen, is_new_rota }) {
+      if is_new_rota { is_replaced = true }
       cycles_off += 1
       if not is_relay_on and paused_by is none { cycles_allowed -= 1 }
       if seen.command is some(:order(order)) and order.group == settings.group and latest != order {
