@@ -1,5 +1,8 @@
 // Rules about whole runs, which users can't import. Each function drives the real code, keeps its
 // own account of what happened, and is proved never to see the rule broken.
+//
+// The rules about a whole listener come first, and then those about one of its parts. Their helpers
+// and lemmas are in proofs/, as are the rules about what the marks spell.
 
 part proofs/runs, proofs/witness
 
@@ -15,294 +18,6 @@ import ./proofs/observer { Observer, Seen }
 import ./rota { Rota, ValidRota }
 import ./turns { Turns, Uptake }
 import ./usual_wave { Peak }
-
-pub type Event = cycle(Bool) | heard(Order) | heard_rota(ValidRota) | turn
-
-// Whatever is heard, no pause leaves the pipe cold for too long, and it's never warmed too briefly
-// before one. Any heat from before it went without for longer than the maximum is lost.
-pub fn pipe_is_kept_warm(policy: Policy, events: [Event]) -> Bool {
-  claim result
-
-  longest_pause = 60 * Int(policy.max_pause_seconds)
-  shortest_heating = 60 * Int(policy.min_heating_seconds)
-  var heater = Heater(policy), cycles_off = 0, cycles_heated = 0, cycles_cold = 0
-  for event in events {
-    invariant if heater.is_on() {
-      cycles_heated + heater.cycles_left >= shortest_heating
-    } else {
-      cycles_off + heater.cycles_left <= longest_pause
-    }
-
-    // Whenever there's heat to lose, the heater knows how long it has gone without.
-    invariant cycles_heated == 0 or heater.is_on() and heater.cycles_cold == cycles_cold
-
-    was_on = heater.is_on()
-    match event {
-      :cycle(had_power) => {
-        heater.count_cycle(had_power)
-        if not was_on { cycles_off += 1 } else if had_power { cycles_heated += 1 }
-        cycles_cold = if was_on and had_power { 0 } else { cycles_cold + 1 }
-        if cycles_cold > longest_pause { cycles_heated = 0 }
-      }
-      :heard(order) => heater.consider(order)
-      :heard_rota(rota) => heater.take_up(rota)
-      :turn => heater.take_turn()
-    }
-
-    if was_on and not heater.is_on() {
-      if cycles_heated < shortest_heating { return false }
-      (cycles_off, cycles_heated) = (0, 0)
-    }
-
-    if not heater.is_on() and cycles_off >= longest_pause { return false }
-  }
-
-  true
-}
-
-// However many copies of an order are heard, and whenever, among any commands for other groups, the
-// heater is off for no longer in all than the order asked.
-pub fn copies_add_nothing(policy: Policy, order: Order, events: [Event]) -> Bool {
-  claim result
-
-  asked = 60 * Int(order.pause_seconds)
-  var heater = Heater(policy), cycles_off = 0
-  for event in events {
-    // No rota is ever taken up, so only the order can pause it.
-    invariant heater.policy() == policy and heater.turns == Turns()
-    invariant if heater.last_obeyed != order { heater.is_on() and cycles_off == 0 }
-    invariant cycles_off + (if heater.is_on() { 0 } else { Int(heater.cycles_left) }) <= asked
-
-    match event {
-      :cycle(had_power) => {
-        if not heater.is_on() { cycles_off += 1 }
-        heater.count_cycle(had_power)
-      }
-      :heard(other) => heater.consider(if other.group == policy.group { order } else { other })
-      :heard_rota(rota) => if not rota.first_group
-          <= policy.group
-          < rota.first_group + rota.groups {
-        heater.take_up(rota)
-      }
-      :turn => heater.take_turn()
-    }
-  }
-
-  cycles_off <= asked
-}
-
-// Whatever a rota with the last one's serial number says, the listener stays in the same rota, and
-// is no earlier in it. If that has ended, nothing changes at all.
-pub fn no_copy_sets_a_rota_back(
-  turns: Turns,
-  rota: ValidRota,
-  group: u8,
-  cycle: Size,
-  heard: ValidRota,
-) -> Turns {
-  proved require turns.is_following(rota, group, cycle) and heard.serial == rota.serial
-  claim result == turns or result.is_following(rota, group, max(cycle, 60 * heard.age_seconds))
-  claim if cycle >= 60 * (rota.rounds * rota.groups * rota.turn_seconds) {
-    result == turns and result.cycles_to_pause() is none
-  }
-
-  var next = turns
-  _ = next.take_up(heard, group)
-  next
-}
-
-// However far behind a listener was, a copy leaves its turns just like those of one that has heard
-// nothing else. So all that were behind then count from the copy's age, whatever their groups.
-pub fn slow_listeners_agree(
-  turns: Turns,
-  rota: ValidRota,
-  group: u8,
-  cycle: Size,
-  heard: ValidRota,
-) -> Bool {
-  proved require turns.is_following(rota, group, cycle)
-  proved require heard == Rota { ..rota, age_seconds: heard.age_seconds }
-  proved require cycle <= 60 * heard.age_seconds
-  claim result
-
-  var slow = turns, restarted = Turns()
-  _ = slow.take_up(heard, group)
-  _ = restarted.take_up(heard, group)
-  slow == restarted
-}
-
-// Whatever the samples are, a cycle is counted at least every 30 ms, give or take a sample. So a
-// pause that's limited in cycles is limited in real time too.
-pub fn clock_never_stops(sample_rate: SampleRate, peak: Peak, chunks: [List<i16>]) -> Bool {
-  claim result
-
-  longest_wait = Int(sample_rate) * 30 / 1000 + 1
-  var clock = CycleClock(sample_rate, peak), waited = 0
-  for chunk in chunks {
-    invariant clock.period.sample_rate == sample_rate and 0 <= 256 * waited <= clock.elapsed
-
-    tick = clock.scan(chunk)
-    waited += tick?.samples_used else chunk.size
-    if waited > longest_wait { return false }
-    if tick is not none { waited = 0 }
-  }
-
-  true
-}
-
-// Whatever came before, a line that has come back counts as heating from its 49th good cycle on.
-// One that has been good from the start loses nothing.
-pub fn good_line_is_believed(peak: Peak, before: [Cycle?], good: [Cycle]) -> Bool {
-  proved require every cycle in good { 10 * cycle.energy >= cycle.size * (peak * peak) }
-  claim result
-
-  var meter = PowerMeter(peak)
-  for cycle in before { _ = meter.push(cycle) }
-  for at, cycle in good {
-    invariant meter.peak == peak and meter.trust >= if before.is_empty() { 48 } else { min(at, 48) }
-
-    if not meter.push(cycle) and (before.is_empty() or at >= 48) { return false }
-  }
-
-  true
-}
-
-// Whether the middle cycle is taken for a mark, which doesn't depend on what came earlier.
-pub fn is_middle_a_mark(edit finder: MarkFinder, before: u64?, middle: u64?, after: u64?) -> Bool {
-  // A dip of 4% to 25% from both neighbors is a mark.
-  claim if before is some(a) and middle is some(dip) and after is some(b) and dip > 0 {
-    if 100 * dip <= 96 * min(a, b) and 100 * dip >= 75 * max(a, b) { result }
-  }
-
-  // Nothing else is, but for rounding. So neither a gap nor a change that lasts makes one.
-  claim if result {
-    before is some(a)
-      and middle is some(dip)
-      and after is some(b)
-      and dip < min(a, b)
-      and 100 * (dip - 1) < 96 * min(a, b)
-      and 100 * dip >= 75 * max(a, b)
-  }
-
-  _ = finder.push(before)
-  _ = finder.push(middle)
-  finder.push(after)
-}
-
-// A relay that follows the decisions is never left off when the heater should be on, or the other
-// way around. Each decision is a change, at one of the chunk's samples.
-pub fn relay_keeps_up(edit listener: Listener, samples: [i16]) -> Bool {
-  claim result
-  claim terminates
-  claim never panics
-  claim never allocates
-
-  var is_relay_on = listener.is_heater_on(), is_sound = true
-  listener.feed(samples, decision => {
-    if decision.is_on == is_relay_on or decision.at >= samples.size { is_sound = false }
-    is_relay_on = decision.is_on
-  })
-
-  is_sound and is_relay_on == listener.is_heater_on()
-}
-
-// A chunk has the same effect as its samples would have one at a time, and gives the same decisions
-// at the same samples. So a rule that's proved a sample at a time holds for chunks of any sizes.
-pub fn chunks_make_no_difference(listener: Listener, samples: [i16]) -> Bool {
-  claim result
-
-  var whole = listener, single = listener, decisions = List<Decision>()
-  for at, sample in samples {
-    invariant single == listener.after(samples, at) and decisions == listener.changes(samples, at)
-
-    if feed_one(edit single, sample) is some(is_on) { decisions.push(Decision { at, is_on }) }
-  }
-
-  feed_all(edit whole, samples) == decisions and whole == single
-}
-
-// Whatever the samples are, no pause lasts more than 1.86 times the maximum in real time.
-// That's 31 ms for each cycle, which is as slowly as a faulty sensor can make the clock run.
-pub fn every_pause_ends_in_time(settings: Settings, samples: [i16]) -> Bool {
-  claim result
-
-  rate = Int(settings.sample_rate)
-  longest_pause = Int(settings.max_pause_seconds) * rate * 186 / 100
-  var listener = Listener(settings), is_relay_on = true, samples_off = 0
-  spec var waited = 0
-  for sample in samples {
-    invariant is_set_to(listener, settings) and is_relay_on == listener.is_heater_on()
-    invariant 0 <= 256 * waited <= listener.clock.elapsed
-    invariant if is_relay_on {
-      samples_off == 0
-    } else {
-      1000 * (samples_off - 1 - waited)
-        <= 31 * rate * (60 * settings.max_pause_seconds - listener.heater.cycles_left)
-    }
-
-    proof pause_runs_down(listener, sample)
-    spec waited = if listener.clock.step(sample).tick is none { waited + 1 } else { 0 }
-    is_relay_on = feed_one(edit listener, sample) else is_relay_on
-    samples_off = if is_relay_on { 0 } else { samples_off + 1 }
-    if samples_off > longest_pause { return false }
-  }
-
-  true
-}
-
-// Whatever the samples are, the relay is on for at least 72% of the minimum heating time, in real
-// time, before each pause. That's 12 ms for each cycle. The samples in that time also add up to as
-// much energy as a fifth of the usual power would give in it.
-pub fn every_pause_follows_real_heat(settings: Settings, samples: [i16]) -> Bool {
-  claim result
-
-  rate = Int(settings.sample_rate)
-  shortest_heating = Int(settings.min_heating_seconds) * rate * 72 / 100
-  peak_squared = Int(settings.peak) * Int(settings.peak)
-  var listener = Listener(settings), is_relay_on = true, samples_on = 0, energy: i128 = 0
-  spec var counted = 0
-  for at, sample in samples {
-    invariant is_set_to(listener, settings) and is_relay_on == listener.is_heater_on()
-    invariant 0 <= samples_on <= at and 0 <= energy <= at * (1 << 30) and counted >= 0
-    invariant if is_relay_on {
-      1000 * counted
-        >= 12 * rate * (60 * settings.min_heating_seconds - listener.heater.cycles_left)
-    } else {
-      counted == 0
-    }
-
-    invariant if is_relay_on { counted <= samples_on }
-    invariant if is_relay_on and listener.clock.began_at_crossing() {
-      256 * counted + listener.clock.elapsed < 256 * samples_on
-    }
-
-    invariant if is_relay_on { counted * peak_squared <= 10 * energy }
-
-    invariant if is_relay_on and listener.clock.began_at_crossing() {
-      counted * peak_squared <= 10 * (energy - listener.clock.energy)
-    }
-
-    spec size = heating_in(listener, sample)
-    proof heat_is_real(listener, sample)
-    decision = feed_one(edit listener, sample)
-    spec counted += size
-    if decision == false {
-      prove shortest_heating <= counted
-      if samples_on < shortest_heating { return false }
-      if 10 * energy < i128(shortest_heating) * peak_squared { return false }
-      (samples_on, energy) = (0, 0)
-      spec counted = 0
-    }
-
-    is_relay_on = decision else is_relay_on
-    if is_relay_on {
-      samples_on += 1
-      energy += Int(sample) * Int(sample)
-    }
-  }
-
-  true
-}
 
 // Whatever the samples are, once the heater has had its powered cycles, the relay goes off exactly
 // when it's the group's turn, or failing that, when an order for its group ends that isn't a copy
@@ -419,4 +134,249 @@ pub fn relay_is_off_only_as_asked(settings: Settings, samples: [i16]) -> Bool {
   }
 
   true
+}
+
+// Whatever the samples are, no pause lasts more than 1.86 times the maximum in real time.
+// That's 31 ms for each cycle, which is as slowly as a faulty sensor can make the clock run.
+pub fn every_pause_ends_in_time(settings: Settings, samples: [i16]) -> Bool {
+  claim result
+
+  rate = Int(settings.sample_rate)
+  longest_pause = Int(settings.max_pause_seconds) * rate * 186 / 100
+  var listener = Listener(settings), is_relay_on = true, samples_off = 0
+  spec var waited = 0
+  for sample in samples {
+    invariant is_set_to(listener, settings) and is_relay_on == listener.is_heater_on()
+    invariant pause_is_on_schedule(listener, samples_off, waited)
+
+    proof pause_runs_down(listener, sample)
+    spec waited = if listener.clock.step(sample).tick is none { waited + 1 } else { 0 }
+    is_relay_on = feed_one(edit listener, sample) else is_relay_on
+    samples_off = if is_relay_on { 0 } else { samples_off + 1 }
+    if samples_off > longest_pause { return false }
+  }
+
+  true
+}
+
+// Whatever the samples are, the relay is on for at least 72% of the minimum heating time, in real
+// time, before each pause. That's 12 ms for each cycle. The samples in that time also add up to as
+// much energy as a fifth of the usual power would give in it.
+pub fn every_pause_follows_real_heat(settings: Settings, samples: [i16]) -> Bool {
+  claim result
+
+  rate = Int(settings.sample_rate)
+  shortest_heating = Int(settings.min_heating_seconds) * rate * 72 / 100
+  peak_squared = Int(settings.peak) * Int(settings.peak)
+  var listener = Listener(settings), is_relay_on = true, samples_on = 0, energy: i128 = 0
+  spec var counted = 0
+  for at, sample in samples {
+    invariant is_set_to(listener, settings) and is_relay_on == listener.is_heater_on()
+    invariant 0 <= samples_on <= at and 0 <= energy <= at * (1 << 30)
+    invariant heat_is_accounted_for(listener, counted, samples_on, energy)
+
+    spec size = heating_in(listener, sample)
+    proof heat_is_real(listener, sample)
+    decision = feed_one(edit listener, sample)
+    spec counted += size
+    if decision == false {
+      prove shortest_heating <= counted
+      if samples_on < shortest_heating { return false }
+      if 10 * energy < i128(shortest_heating) * peak_squared { return false }
+      (samples_on, energy) = (0, 0)
+      spec counted = 0
+    }
+
+    is_relay_on = decision else is_relay_on
+    if is_relay_on {
+      samples_on += 1
+      energy += Int(sample) * Int(sample)
+    }
+  }
+
+  true
+}
+
+// A relay that follows the decisions is never left off when the heater should be on, or the other
+// way around. Each decision is a change, at one of the chunk's samples.
+pub fn relay_keeps_up(edit listener: Listener, samples: [i16]) -> Bool {
+  claim result
+  claim terminates
+  claim never panics
+  claim never allocates
+
+  var is_relay_on = listener.is_heater_on(), is_sound = true
+  listener.feed(samples, decision => {
+    if decision.is_on == is_relay_on or decision.at >= samples.size { is_sound = false }
+    is_relay_on = decision.is_on
+  })
+
+  is_sound and is_relay_on == listener.is_heater_on()
+}
+
+// A chunk has the same effect as its samples would have one at a time, and gives the same decisions
+// at the same samples. So a rule that's proved a sample at a time holds for chunks of any sizes.
+pub fn chunks_make_no_difference(listener: Listener, samples: [i16]) -> Bool {
+  claim result
+
+  var whole = listener, single = listener, decisions = List<Decision>()
+  for at, sample in samples {
+    invariant single == listener.after(samples, at) and decisions == listener.changes(samples, at)
+
+    if feed_one(edit single, sample) is some(is_on) { decisions.push(Decision { at, is_on }) }
+  }
+
+  feed_all(edit whole, samples) == decisions and whole == single
+}
+
+pub type Event = cycle(Bool) | heard(Order) | heard_rota(ValidRota) | turn
+
+// Whatever is heard, no pause leaves the pipe cold for too long, and it's never warmed too briefly
+// before one. Any heat from before it went without for longer than the maximum is lost.
+//
+// `relay_obeys_its_commands` restates the heater's rules, and so could share a mistake in them.
+// This is about the harm alone, and holds for events in any order.
+pub fn pipe_is_kept_warm(policy: Policy, events: [Event]) -> Bool {
+  claim result
+
+  longest_pause = 60 * Int(policy.max_pause_seconds)
+  shortest_heating = 60 * Int(policy.min_heating_seconds)
+  var heater = Heater(policy), cycles_off = 0, cycles_heated = 0, cycles_cold = 0
+  for event in events {
+    invariant if heater.is_on() {
+      cycles_heated + heater.cycles_left >= shortest_heating
+    } else {
+      cycles_off + heater.cycles_left <= longest_pause
+    }
+
+    // Whenever there's heat to lose, the heater knows how long it has gone without.
+    invariant cycles_heated == 0 or heater.is_on() and heater.cycles_cold == cycles_cold
+
+    was_on = heater.is_on()
+    match event {
+      :cycle(had_power) => {
+        heater.count_cycle(had_power)
+        if not was_on { cycles_off += 1 } else if had_power { cycles_heated += 1 }
+        cycles_cold = if was_on and had_power { 0 } else { cycles_cold + 1 }
+        if cycles_cold > longest_pause { cycles_heated = 0 }
+      }
+      :heard(order) => heater.consider(order)
+      :heard_rota(rota) => heater.take_up(rota)
+      :turn => heater.take_turn()
+    }
+
+    if was_on and not heater.is_on() {
+      if cycles_heated < shortest_heating { return false }
+      (cycles_off, cycles_heated) = (0, 0)
+    }
+
+    if not heater.is_on() and cycles_off >= longest_pause { return false }
+  }
+
+  true
+}
+
+// Whatever a rota with the last one's serial number says, the listener stays in the same rota, and
+// is no earlier in it. If that has ended, nothing changes at all.
+//
+// The rules about the relay only say that it follows the Calendar. This and the next one would
+// catch a mistake that the Calendar shared.
+pub fn no_copy_sets_a_rota_back(
+  turns: Turns,
+  rota: ValidRota,
+  group: u8,
+  cycle: Size,
+  heard: ValidRota,
+) -> Turns {
+  proved require turns.is_following(rota, group, cycle) and heard.serial == rota.serial
+  claim result == turns or result.is_following(rota, group, max(cycle, 60 * heard.age_seconds))
+  claim if cycle >= 60 * (rota.rounds * rota.groups * rota.turn_seconds) {
+    result == turns and result.cycles_to_pause() is none
+  }
+
+  var next = turns
+  _ = next.take_up(heard, group)
+  next
+}
+
+// However far behind a listener was, a copy leaves its turns just like those of one that has heard
+// nothing else. So all that were behind then count from the copy's age, whatever their groups.
+pub fn slow_listeners_agree(
+  turns: Turns,
+  rota: ValidRota,
+  group: u8,
+  cycle: Size,
+  heard: ValidRota,
+) -> Bool {
+  proved require turns.is_following(rota, group, cycle)
+  proved require heard == Rota { ..rota, age_seconds: heard.age_seconds }
+  proved require cycle <= 60 * heard.age_seconds
+  claim result
+
+  var slow = turns, restarted = Turns()
+  _ = slow.take_up(heard, group)
+  _ = restarted.take_up(heard, group)
+  slow == restarted
+}
+
+// Whatever the samples are, a cycle is counted at least every 30 ms, give or take a sample. Unlike
+// `every_pause_ends_in_time`, this limits each cycle, and holds while the heater is on. So the
+// turns and the count of an outage never stall either.
+pub fn clock_never_stops(sample_rate: SampleRate, peak: Peak, chunks: [List<i16>]) -> Bool {
+  claim result
+
+  longest_wait = Int(sample_rate) * 30 / 1000 + 1
+  var clock = CycleClock(sample_rate, peak), waited = 0
+  for chunk in chunks {
+    invariant clock.period.sample_rate == sample_rate and 0 <= 256 * waited <= clock.elapsed
+
+    tick = clock.scan(chunk)
+    waited += tick?.samples_used else chunk.size
+    if waited > longest_wait { return false }
+    if tick is not none { waited = 0 }
+  }
+
+  true
+}
+
+// Whatever came before, a line that has come back counts as heating from its 49th good cycle on.
+// One that has been good from the start loses nothing.
+//
+// The rules about the relay take powered cycles and marks from the real parts. This and the next
+// one say what those are.
+pub fn good_line_is_believed(peak: Peak, before: [Cycle?], good: [Cycle]) -> Bool {
+  proved require every cycle in good { 10 * cycle.energy >= cycle.size * (peak * peak) }
+  claim result
+
+  var meter = PowerMeter(peak)
+  for cycle in before { _ = meter.push(cycle) }
+  for at, cycle in good {
+    invariant meter.peak == peak and meter.trust >= if before.is_empty() { 48 } else { min(at, 48) }
+
+    if not meter.push(cycle) and (before.is_empty() or at >= 48) { return false }
+  }
+
+  true
+}
+
+// Whether the middle cycle is taken for a mark, which doesn't depend on what came earlier.
+pub fn is_middle_a_mark(edit finder: MarkFinder, before: u64?, middle: u64?, after: u64?) -> Bool {
+  // A dip of 4% to 25% from both neighbors is a mark.
+  claim if before is some(a) and middle is some(dip) and after is some(b) and dip > 0 {
+    if 100 * dip <= 96 * min(a, b) and 100 * dip >= 75 * max(a, b) { result }
+  }
+
+  // Nothing else is, but for rounding. So neither a gap nor a change that lasts makes one.
+  claim if result {
+    before is some(a)
+      and middle is some(dip)
+      and after is some(b)
+      and dip < min(a, b)
+      and 100 * (dip - 1) < 96 * min(a, b)
+      and 100 * dip >= 75 * max(a, b)
+  }
+
+  _ = finder.push(before)
+  _ = finder.push(middle)
+  finder.push(after)
 }

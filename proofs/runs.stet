@@ -1,6 +1,38 @@
 // What the rules in proved.stet use to drive a listener, and the lemmas that they need.
 part of proved
 
+// A pause has taken at most 31 ms for each cycle that's been counted off it, besides the `waited`
+// samples of the cycle that's under way.
+spec fn pause_is_on_schedule(listener: Listener, samples_off: Int, waited: Int) -> Bool {
+  rate = listener.clock.period.sample_rate
+  cycles_off = 60 * listener.heater.policy().max_pause_seconds - listener.heater.cycles_left
+  0 <= 256 * waited <= listener.clock.elapsed
+    and if listener.is_heater_on() {
+      samples_off == 0
+    } else {
+      1000 * (samples_off - 1 - waited) <= 31 * rate * cycles_off
+    }
+}
+
+// Since the last pause, `counted` samples were in cycles that counted as heating. Those took at
+// least 12 ms each, had a fifth of the usual power, and came before the cycle that's under way.
+spec fn heat_is_accounted_for(
+  listener: Listener,
+  counted: Int,
+  samples_on: Int,
+  energy: Int,
+) -> Bool {
+  if not listener.is_heater_on() { return counted == 0 }
+  (clock, peak) = (listener.clock, listener.meter.peak)
+  cycles_heated = 60 * listener.heater.policy().min_heating_seconds - listener.heater.cycles_left
+  0 <= counted <= samples_on
+    and 1000 * counted >= 12 * clock.period.sample_rate * cycles_heated
+    and counted * (peak * peak) <= 10 * energy
+    and (not clock.began_at_crossing()
+      or 256 * counted + clock.elapsed < 256 * samples_on
+        and counted * (peak * peak) <= 10 * (energy - clock.energy))
+}
+
 // The size of the cycle that this sample ends, if it counts as heating. Otherwise it's 0.
 spec fn heating_in(listener: Listener, sample: i16) -> Int {
   next = listener.step(sample)
