@@ -75,17 +75,17 @@ pub fn CycleClock.scan(edit self, samples: [i16]) -> Tick? {
     waited(old self, samples, samples.size) == self
   }
 
-  margin = reach(@period.length, @last_ending)
+  margin = Int(reach(@period.length, @last_ending))
   opens = @period.length - margin
   closes = @period.length + margin
 
-  // The compiler leaves these in the loop otherwise, which takes up to a quarter more instructions.
+  // Reading this in the loop would take up to a third more instructions.
   threshold = @threshold()
-  longest_rise = @longest_rise()
 
-  // Most samples come before the window opens, where only their energy matters.
-  early = min(max(Int(opens) - 1 - Int(@elapsed), 0) / one_sample, samples.size)
-  var elapsed = @elapsed + u32(early * one_sample)
+  // Most samples come before the window opens, where only their energy matters. The times are Ints,
+  // since the loop is slower with u32s.
+  early = min(max(opens - 1 - Int(@elapsed), 0) / one_sample, samples.size)
+  var elapsed = Int(@elapsed) + early * one_sample
   var energy = @energy + energy_of(samples[..early])
   var rise_left = if early > 0 { 0 } else { @rise_left }
 
@@ -98,13 +98,13 @@ pub fn CycleClock.scan(edit self, samples: [i16]) -> Tick? {
     sample = samples[at]
     elapsed += one_sample
     if sample < -threshold {
-      rise_left = longest_rise
+      rise_left = @longest_rise()
     } else if rise_left > 0 {
       if sample <= threshold {
         rise_left -= 1
-      } else if @is_live(elapsed, energy) {
-        is_steady = @end_at_crossing(elapsed, energy, sample)
-        cycle = Cycle { size: elapsed / one_sample, energy }
+      } else if @is_live(u32(elapsed), energy) {
+        is_steady = @end_at_crossing(u32(elapsed), energy, sample)
+        cycle = Cycle { size: u32(elapsed) / one_sample, energy }
         return Tick { samples_used: at + 1, steady: if is_steady { cycle } else { none } }
       } else {
         rise_left = 0
@@ -112,14 +112,14 @@ pub fn CycleClock.scan(edit self, samples: [i16]) -> Tick? {
     }
 
     if elapsed >= closes {
-      @bridge(elapsed, energy, rise_left)
+      @bridge(u32(elapsed), energy, rise_left)
       return Tick { samples_used: at + 1, steady: none }
     }
 
     energy += square(sample)
   }
 
-  (@elapsed, @energy, @rise_left) = (elapsed, energy, rise_left)
+  (@elapsed, @energy, @rise_left) = (u32(elapsed), energy, rise_left)
   none
 }
 
